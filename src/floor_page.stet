@@ -1,0 +1,40 @@
+// The page on which the librarian arranges the room.
+import extra/term_ui as ui
+import extra/tui { Key }
+import ./app { App }
+import ./floor_map
+import ./grid { Direction }
+
+table keys_for(direction: Direction) -> [Key; 2] {
+  :north => [:up, :char('k')]
+  :east  => [:right, :char('l')]
+  :south => [:down, :char('j')]
+  :west  => [:left, :char('h')]
+}
+
+fn pressed_direction() -> Direction? {
+  for direction in Direction.all {
+    for key in keys_for(direction) {
+      if ui.is_pressed(key) { return direction }
+    }
+  }
+
+  none
+}
+
+fn arranging_keys(edit app: App) {
+  if pressed_direction() is some(direction) { app.move_cursor(direction) }
+  if ui.is_pressed(:char('s'), help: "single") { app.place_case(is_double_sided: false) }
+  if ui.is_pressed(:char('d'), help: "double") { app.place_case(is_double_sided: true) }
+  if ui.is_pressed(:char('r'), help: "turn") { app.turn_case() }
+  if ui.is_pressed(:char('x'), help: "remove") { app.remove_case() }
+}
+
+pub fn show(edit app: App) {
+  room = app.floor.room
+  ui.panel("{room.width} × {room.depth} m, at {app.cursor.label()}", () => {
+    ui.canvas((edit frame) => floor_map.draw(edit frame, app))
+  })
+
+  arranging_keys(edit app)
+}

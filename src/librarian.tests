@@ -1,0 +1,33 @@
+// A librarian at a terminal, for tests of the screen.
+import extra/term_ui as ui
+import ./app { App }
+import ./view
+
+pub data Librarian { app: App, session: ui.Session, screen: Text = "" }
+
+pub fn Librarian.new(take app: App = App.new(), size: (Int, Int) = (80, 24)) -> Librarian {
+  var librarian = Librarian { app, session: ui.Session.new(size) }
+  librarian.press("")
+  librarian
+}
+
+pub fn Librarian.press(edit self, keys: Str) {
+  @session.send_keys(keys, uses_alt: false)
+  frame = @session.render((edit provider) => with ui.View = edit provider { view.show(edit @app) })
+  @screen = frame.text()
+}
+
+// Returns the two rows of the map that show these squares, as long as the map isn't scrolled.
+pub fn Librarian.tiles(self, x: Size, y: Size, count: Size = 1) -> List<Text> {
+  lines = @screen.lines()
+  border = lines.find_where(line => line.contains(" m, at ")) else panic("there's no map")
+  lines[border + 1 + y * 2..][..2].map(line => {
+    line.char_list()[1 + x * 4..][..count * 4].map(char => "{char}").join("")
+  })
+}
+
+pub fn after(keys: Str) -> Librarian {
+  var librarian = Librarian.new()
+  librarian.press(keys)
+  librarian
+}
