@@ -1,4 +1,4 @@
-// The room and the bookcases in it.
+// The room, the bookcases in it and the path that's drawn past them.
 import ./grid { Direction, Room, Square }
 
 // A bookcase takes up one square. A double-sided one also has a face opposite `facing`.
@@ -8,17 +8,46 @@ pub fn Case.has_face(self, direction: Direction) -> Bool {
   direction == @facing or (@is_double_sided and direction == @facing.opposite())
 }
 
-pub type Floor { pub readonly room: Room, pub readonly cases: Map<Square, Case> }
+// One side of a case that has shelves, and the direction in which it looks.
+pub data Face { square: Square, direction: Direction }
+
+// Where a reader stands to look at this face.
+pub fn Face.front(self) -> Square { @square.step(@direction) }
+
+// The path may visit a square several times, and may skip from one square to a distant one.
+pub type Floor {
+  pub readonly room: Room,
+  pub readonly cases: Map<Square, Case>,
+  pub readonly path: List<Square>,
+}
   // Every case is in the room.
   claim every square, _ in @cases { @room.has(square) }
+  // The path never goes through a wall or a case.
+  claim every square in @path { @room.has(square) and not @cases.has(square) }
 
-pub fn Floor.new(room: Room) -> Floor { Floor { room, cases: Map() } }
+pub fn Floor.new(room: Room) -> Floor { Floor { room, cases: Map(), path: [] } }
 
-// Replaces any case that's already there.
+pub fn Floor.is_open(self, square: Square) -> Bool { @room.has(square) and not @cases.has(square) }
+
+pub fn Floor.has_face(self, face: Face) -> Bool {
+  @cases.get(face.square) is some(case) and case.has_face(face.direction)
+}
+
+// Replaces any case that's already there. If the path crossed that square, it now skips it.
 pub fn Floor.place(edit self, square: Square, case: Case) {
   require @room.has(square)
 
+  @path.retain(step => step != square)
   @cases[square] = case
 }
 
 pub fn Floor.remove(edit self, square: Square) { _ = @cases.swap_remove(square) }
+
+// Returns false if nobody could stand there.
+pub fn Floor.extend_path(edit self, square: Square) -> Bool {
+  if not @is_open(square) { return false }
+  if @path.last() != square { @path.push(square) }
+  true
+}
+
+pub fn Floor.shorten_path(edit self, steps_to_keep: Size) { @path.truncate(steps_to_keep) }

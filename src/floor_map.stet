@@ -2,8 +2,9 @@
 // on a terminal and has room for both faces of a case.
 import extra/tui { Frame, Style }
 import ./app { App }
-import ./floor { Case }
-import ./grid { Direction, Square }
+import ./floor { Case, Floor }
+import ./grid { Direction, Room, Square }
+import ./route
 
 pub const tile_columns = 4
 pub const tile_rows = 2
@@ -22,33 +23,60 @@ table half(side: Direction) -> [Size; 4] {
   :west  => [0, 1, 4, 5]
 }
 
-const faint = Style { dim: true }
+// The path keeps to the left of a square, so a walk down an aisle and back shows as two lanes.
+table lane(heading: Direction) -> (Size, Char) {
+  :north => (0, '↑')
+  :east  => (2, '→')
+  :south => (7, '↓')
+  :west  => (5, '←')
+}
 
-fn case_tile(case: Case) -> Tile {
-  var tile = Tile {}
+const faint = Style { dim: true }
+const path_style = Style { color: :cyan }
+
+// The part of the room that's on the screen.
+data Window { corner: Square, across: Size, down: Size, tiles: List<Tile> }
+
+// Does nothing if the square is out of sight.
+fn Window.set(edit self, square: Square, at: Size, cell: Cell) {
+  (x, y) = (square.x - @corner.x, square.y - @corner.y)
+  if 0 <= x < @across and 0 <= y < @down { @tiles[y * @across + x].cells[at] = cell }
+}
+
+fn Window.square_at(self, index: Size) -> Square {
+  Square { x: @corner.x + index % @across, y: @corner.y + index / @across }
+}
+
+fn Window.paint_case(edit self, square: Square, case: Case) {
   for side in [case.facing, case.facing.opposite()] {
     char = if case.has_face(side) { '░' } else { '█' }
-    for at in half(side) { tile.cells[at] = Cell { char, style: faint } }
+    for at in half(side) { @set(square, at, Cell { char, style: faint }) }
   }
-
-  tile
 }
 
-fn aisle_tile() -> Tile {
-  var tile = Tile {}
-  tile.cells[1] = Cell { char: '·', style: faint }
-  tile
+fn Window.paint_floor(edit self, floor: Floor) {
+  for index in 0..@tiles.size {
+    square = @square_at(index)
+    if floor.cases.get(square) is some(case) {
+      @paint_case(square, case)
+    } else {
+      @set(square, 1, Cell { char: '·', style: faint })
+    }
+  }
 }
 
-fn tile_at(app: App, square: Square) -> Tile {
-  var tile = if app.floor.cases.get(square) is some(case) { case_tile(case) } else { aisle_tile() }
-  if square == app.cursor {
-    for edit cell in tile.cells {
-      cell.style = Style { ..cell.style, reverse: true, dim: false }
+fn Window.paint_path(edit self, path: [Square]) {
+  for square in path { @set(square, 1, Cell {}) }
+  for step, square in path {
+    if route.heading_from(path, step) is some(heading) {
+      (at, char) = lane(heading)
+      @set(square, at, Cell { char, style: path_style })
+    } else {
+      @set(square, 6, Cell { char: '○', style: path_style })
     }
   }
 
-  tile
+  if path.first() is some(start) { @set(start, 1, Cell { char: '●', style: path_style }) }
 }
 
 // Returns the first square to show along one side, so that the cursor is near the middle of a room
@@ -57,19 +85,32 @@ fn first_shown(cursor: Int, room_side: Int, shown: Int) -> Int {
   (cursor - shown / 2).clamp(0, max(room_side - shown, 0))
 }
 
-pub fn draw(edit frame: Frame, app: App) {
-  room = app.floor.room
+fn Window.around(cursor: Square, room: Room, frame: Frame) -> Window {
   across = min(frame.columns / tile_columns, room.width)
   down = min(frame.rows / tile_rows, room.depth)
-  left = first_shown(app.cursor.x, room.width, across)
-  top = first_shown(app.cursor.y, room.depth, down)
-  for y in 0..down {
-    for x in 0..across {
-      tile = tile_at(app, Square { x: left + x, y: top + y })
-      for at, cell in tile.cells {
-        column = x * tile_columns + at % tile_columns
-        frame.put(column, y * tile_rows + at / tile_columns, "{cell.char}", cell.style)
-      }
+  corner = Square {
+    x: first_shown(cursor.x, room.width, across),
+    y: first_shown(cursor.y, room.depth, down),
+  }
+
+  Window { corner, across, down, tiles: List.filled(across * down, Tile {}) }
+}
+
+fn Window.copy_to(self, edit frame: Frame, cursor: Square) {
+  for index, tile in @tiles {
+    is_cursor = @square_at(index) == cursor
+    for at, cell in tile.cells {
+      column = index % @across * tile_columns + at % tile_columns
+      row = index / @across * tile_rows + at / tile_columns
+      style = if is_cursor { Style { ..cell.style, reverse: true, dim: false } } else { cell.style }
+      frame.put(column, row, "{cell.char}", style)
     }
   }
+}
+
+pub fn draw(edit frame: Frame, app: App) {
+  var window = Window.around(app.cursor, app.floor.room, frame)
+  window.paint_floor(app.floor)
+  window.paint_path(app.floor.path)
+  window.copy_to(edit frame, app.cursor)
 }

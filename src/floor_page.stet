@@ -28,6 +28,30 @@ fn arranging_keys(edit app: App) {
   if ui.is_pressed(:char('d'), help: "double") { app.place_case(is_double_sided: true) }
   if ui.is_pressed(:char('r'), help: "turn") { app.turn_case() }
   if ui.is_pressed(:char('x'), help: "remove") { app.remove_case() }
+  if ui.is_pressed(:char('p'), help: "path") { app.start_drawing() }
+  if ui.is_pressed(:char('c'), help: "cut path") { app.cut_path() }
+}
+
+fn drawing_keys(edit app: App) {
+  if pressed_direction() is some(direction) { app.draw_step(direction) }
+  if ui.is_pressed(:backspace, help: "step back") { app.erase_step() }
+  if ui.is_pressed(:enter, help: "finish") or ui.is_pressed(:escape) or ui.is_pressed(:char('p')) {
+    app.mode = :arranging
+  }
+}
+
+// Returns what the status line says when there's no notice.
+pub fn hint(app: App) -> Text {
+  if app.mode is :drawing {
+    return "Walk with the arrows, and keep the shelves on your left hand."
+  }
+
+  if app.floor.cases.is_empty() { return "Move with the arrows, and place a case with s or d." }
+  if app.floor.path.is_empty() {
+    return "Press p in front of the first case to draw the path."
+  }
+
+  ""
 }
 
 pub fn show(edit app: App) {
@@ -36,5 +60,8 @@ pub fn show(edit app: App) {
     ui.canvas((edit frame) => floor_map.draw(edit frame, app))
   })
 
-  arranging_keys(edit app)
+  match app.mode {
+    :arranging => arranging_keys(edit app)
+    :drawing => drawing_keys(edit app)
+  }
 }

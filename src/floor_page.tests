@@ -20,3 +20,32 @@ test "a room that doesn't fit scrolls to the cursor" {
   librarian.press("l".repeat(12) + "j".repeat(8) + "s")
   expect librarian.screen.contains("████")
 }
+
+fn path_of(librarian: Librarian) -> Text {
+  librarian.app.floor.path.map(square => square.label()).join(" ")
+}
+
+test "a walk there and back is drawn in two lanes" {
+  expect after("pllhh\r").tiles(0, 0, 3) == [" ●→   →     ", "  ○  ←   ←  "]
+}
+
+test "the path can't start on a case, or go through one" {
+  expect after("sp").screen.contains("Start it on open floor")
+  expect not after("spl").screen.contains("Start it on open floor")
+  expect path_of(after("llshhpllkj")) == "1,1 2,1 2,2"
+}
+
+test "Backspace takes the path back a step, until there's none" {
+  expect path_of(after("pll\x7fj")) == "1,1 2,1 2,2"
+  expect path_of(after("p\x7fl")) == ""
+}
+
+test "the path carries on from its end, or skips to the cursor" {
+  expect path_of(after("pl\rpl\rjjpl")) == "1,1 2,1 3,1 3,3 4,3"
+}
+
+test "the path is cut at the cursor" { expect path_of(after("plll\rhc")) == "1,1 2,1" }
+
+test "a case that's put on the path leaves a gap in it" {
+  expect path_of(after("pll\rhs")) == "1,1 3,1"
+}

@@ -24,6 +24,15 @@ pub fn Square.step(self, direction: Direction) -> Square {
   Square { x: @x + direction.dx, y: @y + direction.dy }
 }
 
+// Returns none unless the other square is next to this one.
+pub fn Square.direction_to(self, other: Square) -> Direction? {
+  for direction in Direction.all {
+    if @step(direction) == other { return direction }
+  }
+
+  none
+}
+
 // People count from 1.
 pub fn Square.label(self) -> Text { "{@x + 1},{@y + 1}" }
 
