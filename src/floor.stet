@@ -1,6 +1,9 @@
 // The room, the bookcases in it and the path that's drawn past them.
 import ./grid { Direction, Room, Square }
 
+// In centimetres. A case has to fit in its square.
+pub type ShelfWidth = Int where 10 <= it <= 100
+
 // A bookcase takes up one square. A double-sided one also has a face opposite `facing`.
 pub data Case { facing: Direction, is_double_sided: Bool }
 

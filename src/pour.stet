@@ -1,0 +1,195 @@
+// Pours the subjects through a line of shelves, in order.
+import ./collection { Length, Subject }
+import ./floor { ShelfWidth }
+import ./settings { Settings }
+
+// `top` is the height of the top of the shelf's opening, which is as high as a book on it can
+// reach.
+pub data Shelf { width: ShelfWidth, top: Int }
+
+// A point in the line of shelves. `offset` is in centimetres from the shelf's left end, as seen
+// from the front.
+pub data Spot { shelf: Size, offset: Size }
+
+// The stretch of one shelf that a subject fills, between two offsets.
+pub data Piece { shelf: Size, start: Size, end: Size }
+
+pub fn Piece.length(self) -> Int { @end - @start }
+
+// Where one subject landed. The next subject carries on from `reached`.
+pub data Placement { pieces: List<Piece>, overflow: Length, reached: Spot }
+
+spec fn comes_before(first: Piece, second: Piece) -> Bool {
+  first.shelf < second.shelf or (first.shelf == second.shelf and first.end <= second.start)
+}
+
+spec fn starts_after(piece: Piece, spot: Spot) -> Bool {
+  spot.shelf < piece.shelf or (spot.shelf == piece.shelf and spot.offset <= piece.start)
+}
+
+spec fn ends_by(piece: Piece, spot: Spot) -> Bool {
+  piece.shelf < spot.shelf or (piece.shelf == spot.shelf and piece.end <= spot.offset)
+}
+
+spec fn is_in_order(pieces: [Piece]) -> Bool {
+  every later in 0..pieces.size {
+    every earlier in 0..later { comes_before(pieces[earlier], pieces[later]) }
+  }
+}
+
+spec fn leaves_room_to_grow(shelf: Shelf, filled: Int, settings: Settings) -> Bool {
+  (shelf.width - filled) * 100 >= shelf.width * settings.growth_percent
+}
+
+spec fn is_too_high(shelf: Shelf, subject: Subject, settings: Settings) -> Bool {
+  subject.is_childrens and shelf.top > settings.childrens_height
+}
+
+spec fn is_allowed(piece: Piece, shelves: [Shelf], subject: Subject, settings: Settings) -> Bool {
+  piece.shelf < shelves.size
+    and piece.start < piece.end
+    and leaves_room_to_grow(shelves[piece.shelf], piece.end, settings)
+    and not is_too_high(shelves[piece.shelf], subject, settings)
+}
+
+// The placement has reached the end of its last piece, or is still where it began if it has none.
+spec fn stops_at_last_book(placement: Placement, from: Spot) -> Bool {
+  if placement.pieces.last() is some(last) {
+    placement.reached.shelf == last.shelf and placement.reached.offset == last.end
+  } else {
+    placement.reached == from
+  }
+}
+
+// One more centimetre of the subject wouldn't fit on this shelf, which is at or after the spot.
+spec fn is_used_up(
+  shelves: [Shelf],
+  index: Int,
+  spot: Spot,
+  subject: Subject,
+  settings: Settings,
+) -> Bool {
+  if index < 0 or index >= shelves.size { return true }
+  filled = if index == spot.shelf { spot.offset } else { 0 }
+  is_too_high(shelves[index], subject, settings)
+    or not leaves_room_to_grow(shelves[index], filled + 1, settings)
+}
+
+spec fn has_no_room_after(
+  spot: Spot,
+  shelves: [Shelf],
+  subject: Subject,
+  settings: Settings,
+) -> Bool {
+  every index in spot.shelf..shelves.size { is_used_up(shelves, index, spot, subject, settings) }
+}
+
+// Returns how many centimetres of the shelf may hold books.
+pub fn Shelf.capacity(self, settings: Settings) -> Size {
+  claim leaves_room_to_grow(self, result, settings)
+  claim not leaves_room_to_grow(self, result + 1, settings)
+
+  @width * (100 - settings.growth_percent) / 100
+}
+
+fn Shelf.suits(self, subject: Subject, settings: Settings) -> Bool {
+  not subject.is_childrens or @top <= settings.childrens_height
+}
+
+// A shelf is only passed over once a book has gone on a later one. So children's books that have no
+// low shelf left don't use up the high shelves for the subjects after them.
+fn pour_subject(shelves: [Shelf], subject: Subject, settings: Settings, from: Spot) -> Placement {
+  claim result.pieces.sum(piece => piece.end - piece.start) + result.overflow == subject.length
+  claim is_in_order(result.pieces)
+  claim every piece in result.pieces {
+    is_allowed(piece, shelves, subject, settings)
+      and starts_after(piece, from)
+      and ends_by(piece, result.reached)
+  }
+
+  claim stops_at_last_book(result, from)
+  claim if result.overflow > 0 {
+    has_no_room_after(result.reached, shelves, subject, settings)
+  }
+
+  var pieces = List<Piece>(), left: Length = subject.length, reached = from
+  for index in from.shelf..shelves.size {
+    invariant pieces.sum(piece => piece.end - piece.start) + left == subject.length
+    invariant is_in_order(pieces)
+    invariant every piece in pieces {
+      is_allowed(piece, shelves, subject, settings)
+        and starts_after(piece, from)
+        and ends_by(piece, reached)
+        and piece.shelf < index
+    }
+
+    invariant stops_at_last_book(Placement { pieces, overflow: left, reached }, from)
+    invariant if left > 0 {
+      every passed in reached.shelf..index {
+        is_used_up(shelves, passed, reached, subject, settings)
+      }
+    }
+
+    if left == 0 { break }
+    start = if index == from.shelf { from.offset } else { 0 }
+    length = min(shelves[index].capacity(settings) - start, left)
+    if length > 0 and shelves[index].suits(subject, settings) {
+      pieces.push(Piece { shelf: index, start, end: start + length })
+      reached = Spot { shelf: index, offset: start + length }
+      left -= length
+    }
+  }
+
+  Placement { pieces, overflow: left, reached }
+}
+
+const first_spot = Spot { shelf: 0, offset: 0 }
+
+// Returns one placement for each subject.
+pub fn pour(shelves: [Shelf], subjects: [Subject], settings: Settings) -> List<Placement> {
+  claim result.size == subjects.size
+
+  // Every centimetre is either placed or reported as overflow.
+  claim every at, placement in result {
+    placement.pieces.sum(piece => piece.end - piece.start) + placement.overflow
+      == subjects[at].length
+  }
+
+  // Each subject runs forward, and comes after all of those that are listed before it.
+  claim every placement in result { is_in_order(placement.pieces) }
+  claim every later in 0..result.size {
+    every earlier in 0..later {
+      every first in result[earlier].pieces {
+        every second in result[later].pieces { comes_before(first, second) }
+      }
+    }
+  }
+
+  // Every shelf keeps its room to grow, and children's books are never too high.
+  claim every at, placement in result {
+    every piece in placement.pieces { is_allowed(piece, shelves, subjects[at], settings) }
+  }
+
+  // A subject only overflows when nothing after the last book that was shelved could take it.
+  claim every at, placement in result {
+    stops_at_last_book(placement, if at == 0 { first_spot } else { result[at - 1].reached })
+  }
+
+  claim every at, placement in result {
+    placement.overflow == 0 or has_no_room_after(placement.reached, shelves, subjects[at], settings)
+  }
+
+  var placements = List<Placement>(), reached = first_spot
+  for subject in subjects {
+    invariant reached == (placements.last()?.reached else first_spot)
+    invariant every placement in placements {
+      every piece in placement.pieces { ends_by(piece, reached) }
+    }
+
+    placement = pour_subject(shelves, subject, settings, reached)
+    reached = placement.reached
+    placements.push(placement)
+  }
+
+  placements
+}
