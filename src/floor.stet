@@ -4,8 +4,25 @@ import ./grid { Direction, Room, Square }
 // In centimetres. A case has to fit in its square.
 pub type ShelfWidth = Int where 10 <= it <= 100
 
+pub type ShelfCount = Int where 1 <= it <= 12
+
+// In centimetres, from one shelf to the next.
+pub type ShelfSpacing = Int where 10 <= it <= 100
+
+// The bottom shelf is this many centimetres above the floor.
+const plinth_height = 10
+
+pub data Shelving { width: ShelfWidth = 90, shelves: ShelfCount = 6, spacing: ShelfSpacing = 30 }
+
+// Returns how high a book on this shelf can reach, in centimetres. Level 0 is the top shelf.
+pub fn Shelving.top_of(self, level: Size) -> Int {
+  require level < @shelves
+
+  plinth_height + (@shelves - level) * @spacing
+}
+
 // A bookcase takes up one square. A double-sided one also has a face opposite `facing`.
-pub data Case { facing: Direction, is_double_sided: Bool }
+pub data Case { facing: Direction, is_double_sided: Bool, shelving: Shelving = Shelving {} }
 
 pub fn Case.has_face(self, direction: Direction) -> Bool {
   direction == @facing or (@is_double_sided and direction == @facing.opposite())
@@ -34,6 +51,10 @@ pub fn Floor.is_open(self, square: Square) -> Bool { @room.has(square) and not @
 
 pub fn Floor.has_face(self, face: Face) -> Bool {
   @cases.get(face.square) is some(case) and case.has_face(face.direction)
+}
+
+pub fn Floor.case_of(self, face: Face) -> Case {
+  @cases.get(face.square) else panic("a face is only made from a case on this floor")
 }
 
 // Replaces any case that's already there. If the path crossed that square, it now skips it.

@@ -1,6 +1,9 @@
 // Builds floors for tests from little pictures.
-import ./floor { Case, Floor }
+import ./collection { Length, Subject, SubjectName }
+import ./floor { Case, Floor, Shelving }
 import ./grid { Direction, Room, RoomSide, Square }
+import ./plan { Plan }
+import ./settings { GrowthPercent, Settings }
 
 // An arrowhead is a single-sided case that faces that way. = and | are double-sided.
 table case_for(mark: u8) -> (Direction, Bool)? {
@@ -35,17 +38,34 @@ pub fn walk(edit floor: Floor, x: Int, y: Int, moves: Str) {
   }
 }
 
+// With the default shelving and settings, a shelf takes 72 cm and a face 432.
+pub fn plan_of(floor: Floor, subjects: [(Str, Length)]) -> Plan {
+  Plan {
+    floor,
+    subjects: subjects.map(((name, length)) => Subject { name: SubjectName(name), length }),
+  }
+}
+
 // A generated floor is small, so that cases and steps often meet.
 pub type Spot = Int where 0 <= it < 30
 
-pub data Scatter { cases: List<(Spot, Direction, Bool)>, strokes: List<(Spot, List<Direction>)> }
+pub type Amount = Int where 0 <= it <= 1000
+pub type Height = Int where 0 <= it <= 250
+
+pub data Scatter {
+  cases: List<(Spot, Direction, Bool, Shelving)>,
+  strokes: List<(Spot, List<Direction>)>,
+  subjects: List<(Amount, Bool)>,
+  growth_percent: GrowthPercent,
+  childrens_height: Height,
+}
 
 fn square_of(spot: Spot) -> Square { Square { x: spot % 6, y: spot / 6 } }
 
 pub fn Scatter.floor(self) -> Floor {
   var floor = Floor.new(Room { width: 6, depth: 5 })
-  for (spot, facing, is_double_sided) in @cases {
-    floor.place(square_of(spot), Case { facing, is_double_sided })
+  for (spot, facing, is_double_sided, shelving) in @cases {
+    floor.place(square_of(spot), Case { facing, is_double_sided, shelving })
   }
 
   for (spot, moves) in @strokes {
@@ -57,4 +77,14 @@ pub fn Scatter.floor(self) -> Floor {
   }
 
   floor
+}
+
+pub fn Scatter.plan(self) -> Plan {
+  var subjects = List<Subject>()
+  for at, (length, is_childrens) in @subjects {
+    subjects.push(Subject { name: "Subject {at}", length, is_childrens })
+  }
+
+  settings = Settings { growth_percent: @growth_percent, childrens_height: @childrens_height }
+  Plan { floor: @floor(), subjects, settings }
 }
