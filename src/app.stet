@@ -1,70 +1,157 @@
 // The state of the interface, and what the librarian can do to it. There are no ports here.
-import ./floor { Case, Floor }
-import ./grid { Direction, Room, Square }
+import ./floor { Case }
+import ./form { Form }
+import ./grid { Direction, Square }
+import ./layout { Layout }
+import ./plan { Plan }
+
+pub table Page | title: Str | key: Char {
+  floor        | "Floor"    | '1'
+  subjects     | "Subjects" | '2'
+}
 
 // What the arrow keys do on the floor.
 pub type Mode = arranging | drawing
 
-pub data App {
-  floor: Floor,
-  cursor: Square = Square { x: 0, y: 0 },
-  mode: Mode = :arranging,
+pub type App {
+  pub readonly plan: Plan,
+  // This is always the layout of `plan`, since only `set_plan` changes either.
+  pub readonly layout: Layout,
+  pub page: Page = :floor,
+  pub readonly cursor: Square = Square { x: 0, y: 0 },
+  pub mode: Mode = :arranging,
+  // A position in the list of subjects, or 0 if it's empty.
+  pub selected: Size = 0,
+  pub form: Form? = none,
   // Says why the last key did nothing, or what it did.
-  notice: Text = "",
+  pub notice: Text = "",
   // A new case is like the last one that was placed or changed, so a row is quick to build.
   last_case: Case = Case { facing: :south, is_double_sided: false },
 }
 
-pub fn App.new() -> App { App { floor: Floor.new(Room {}) } }
+pub fn App.new(take plan: Plan) -> App { App { layout: Layout.of(plan), plan } }
+
+fn App.set_plan(edit self, take plan: Plan) {
+  @layout = Layout.of(plan)
+  @plan = plan
+  @selected = min(@selected, max(@plan.subjects.size - 1, 0))
+}
+
+fn App.change(edit self, apply: fn(edit Plan)) {
+  var plan = @plan
+  apply(edit plan)
+  if plan != @plan { @set_plan(plan) }
+}
+
+// ## Cases
 
 pub fn App.move_cursor(edit self, direction: Direction) {
   next = @cursor.step(direction)
-  if @floor.room.has(next) { @cursor = next }
+  if @plan.floor.room.has(next) { @cursor = next }
 }
 
+pub fn App.case_at_cursor(self) -> Case? { @plan.floor.cases.get(@cursor) }
+
 fn App.put_case(edit self, case: Case) {
-  @floor.place(@cursor, case)
+  square = @cursor
+  @change((edit plan) => plan.floor.place(square, case))
   @last_case = case
 }
 
 // A case that's already at the cursor changes only its number of sides.
 pub fn App.place_case(edit self, is_double_sided: Bool) {
-  model = @floor.cases.get(@cursor) else @last_case
+  model = @case_at_cursor() else @last_case
   @put_case(Case { ..model, is_double_sided })
 }
 
 pub fn App.turn_case(edit self) {
-  case = @floor.cases.get(@cursor) else return
+  case = @case_at_cursor() else return
   @put_case(Case { ..case, facing: case.facing.right() })
 }
 
-pub fn App.remove_case(edit self) { @floor.remove(@cursor) }
+pub fn App.remove_case(edit self) {
+  square = @cursor
+  @change((edit plan) => plan.floor.remove(square))
+}
+
+// ## The path
+
+// Returns false if nobody could stand there.
+fn App.walk_to(edit self, square: Square) -> Bool {
+  if not @plan.floor.is_open(square) { return false }
+  @change((edit plan) => _ = plan.floor.extend_path(square))
+  @cursor = square
+  true
+}
 
 // The path carries on from the cursor, wherever it ended before.
 pub fn App.start_drawing(edit self) {
-  if @floor.extend_path(@cursor) {
+  if @walk_to(@cursor) {
     @mode = :drawing
   } else {
     @notice = "The path runs in front of the cases. Start it on open floor."
   }
 }
 
-pub fn App.draw_step(edit self, direction: Direction) {
-  next = @cursor.step(direction)
-  if @floor.extend_path(next) { @cursor = next }
-}
+pub fn App.draw_step(edit self, direction: Direction) { _ = @walk_to(@cursor.step(direction)) }
 
 pub fn App.erase_step(edit self) {
-  if @floor.path.is_empty() { return }
-  @floor.shorten_path(@floor.path.size - 1)
-  if @floor.path.last() is some(end) { @cursor = end } else { @mode = :arranging }
+  if @plan.floor.path.is_empty() { return }
+  @change((edit plan) => plan.floor.shorten_path(plan.floor.path.size - 1))
+  if @plan.floor.path.last() is some(end) { @cursor = end } else { @mode = :arranging }
 }
 
 // Erases the path from its last visit to the cursor, so that the rest can be drawn again.
 pub fn App.cut_path(edit self) {
-  if @floor.path.find_last_where(square => square == @cursor) is some(step) {
-    @floor.shorten_path(step)
+  if @plan.floor.path.find_last_where(square => square == @cursor) is some(step) {
+    @change((edit plan) => plan.floor.shorten_path(step))
   } else {
     @notice = "Put the cursor on the path, to erase it from there to its end."
   }
+}
+
+// ## Subjects
+
+pub fn App.remove_subject(edit self) {
+  require @selected < @plan.subjects.size
+
+  at = @selected
+  @change((edit plan) => _ = plan.subjects.remove(at))
+}
+
+pub fn App.move_subject(edit self, places: Int) {
+  (from, to) = (@selected, @selected + places)
+  if not 0 <= to < @plan.subjects.size { return }
+  @change((edit plan) => plan.subjects.swap(from, to))
+  @selected = to
+}
+
+// ## Forms
+
+pub fn App.open_new_subject(edit self) { @form = Form.for_new_subject() }
+
+pub fn App.open_subject(edit self) {
+  require @selected < @plan.subjects.size
+
+  @form = Form.for_subject(@plan.subjects[@selected])
+}
+
+fn App.apply_form(edit self, form: Form) {
+  match form.purpose {
+    :add_subject => {
+      (at, subject) = (min(@selected + 1, @plan.subjects.size), form.subject())
+      @change((edit plan) => plan.subjects.insert(at, subject))
+      @selected = at
+    }
+    :change_subject => {
+      (at, subject) = (@selected, form.subject())
+      @change((edit plan) => plan.subjects[at] = subject)
+    }
+  }
+}
+
+// A form that has a mistake stays open, and changes nothing.
+pub fn App.submit_form(edit self) {
+  form = @form.take() else return
+  @apply_form(form) catch mistake { @form = Form { ..form, mistake } }
 }

@@ -7,13 +7,24 @@ pub const max_length = 100_000_000
 
 pub type Length = Int where 0 <= it <= max_length
 
+type Metres = Decimal(2)
+
+pub fn parse_metres(text: Str) -> Length? { Length.of((try Metres.read(text)).units) }
+
+pub fn metres(centimetres: Int) -> Text {
+  Metres.units(centimetres).text().without_trailing_zeros()
+}
+
+test "a length reads back as it's shown" (length: Length) {
+  expect parse_metres(metres(length)) == length
+}
+
 // A name goes on a printed sign, so it can't hold a line break or an escape code.
 pub type SubjectName = Text
   where is_printable_name(it), "must have some text, and no control characters"
 
 fn is_printable_name(text: Str) -> Bool {
-  not unicode.trim(text).is_empty()
-    and text.chars.all(char => char >= ' ' and not char.is_unsafe_to_print())
+  not unicode.trim(text).is_empty() and text.chars.all(char => not char.is_unsafe_to_print())
 }
 
 pub data Subject { name: SubjectName, length: Length, is_childrens: Bool = false }

@@ -109,8 +109,8 @@ fn Window.copy_to(self, edit frame: Frame, cursor: Square) {
 }
 
 pub fn draw(edit frame: Frame, app: App) {
-  var window = Window.around(app.cursor, app.floor.room, frame)
-  window.paint_floor(app.floor)
-  window.paint_path(app.floor.path)
+  var window = Window.around(app.cursor, app.plan.floor.room, frame)
+  window.paint_floor(app.plan.floor)
+  window.paint_path(app.plan.floor.path)
   window.copy_to(edit frame, app.cursor)
 }

@@ -46,8 +46,11 @@ pub fn hint(app: App) -> Text {
     return "Walk with the arrows, and keep the shelves on your left hand."
   }
 
-  if app.floor.cases.is_empty() { return "Move with the arrows, and place a case with s or d." }
-  if app.floor.path.is_empty() {
+  if app.plan.floor.cases.is_empty() {
+    return "Move with the arrows, and place a case with s or d."
+  }
+
+  if app.plan.floor.path.is_empty() {
     return "Press p in front of the first case to draw the path."
   }
 
@@ -55,7 +58,7 @@ pub fn hint(app: App) -> Text {
 }
 
 pub fn show(edit app: App) {
-  room = app.floor.room
+  room = app.plan.floor.room
   ui.panel("{room.width} × {room.depth} m, at {app.cursor.label()}", () => {
     ui.canvas((edit frame) => floor_map.draw(edit frame, app))
   })

@@ -8,7 +8,7 @@ test "a case turns clockwise, and the next one faces the same way" {
   expect after("srls").tiles(0, 0, 2) == ["░░██░░██", "░░██░░██"]
 }
 
-test "a case is removed" { expect after("sx").app.floor.cases.is_empty() }
+test "a case is removed" { expect after("sx").app.plan.floor.cases.is_empty() }
 
 test "the arrows move the cursor, which stops at the walls" {
   expect after("\x1b[A\x1b[D\x1b[C\x1b[B\x1b[B").screen.contains("at 2,3")
@@ -22,7 +22,7 @@ test "a room that doesn't fit scrolls to the cursor" {
 }
 
 fn path_of(librarian: Librarian) -> Text {
-  librarian.app.floor.path.map(square => square.label()).join(" ")
+  librarian.app.plan.floor.path.map(square => square.label()).join(" ")
 }
 
 test "a walk there and back is drawn in two lanes" {

@@ -54,3 +54,7 @@ pub fn Layout.of(plan: Plan) -> Layout {
 pub fn Layout.bay(self, face: Face) -> read Bay? { @bays[try @turn_of.get(face)] }
 
 pub fn Layout.overflow(self) -> Int { @placements.sum(placement => placement.overflow) }
+
+pub fn Layout.shelved(self) -> Int {
+  @placements.sum(placement => placement.pieces.sum(piece => piece.length()))
+}

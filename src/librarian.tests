@@ -1,12 +1,13 @@
 // A librarian at a terminal, for tests of the screen.
 import extra/term_ui as ui
 import ./app { App }
+import ./plan { Plan }
 import ./view
 
 pub data Librarian { app: App, session: ui.Session, screen: Text = "" }
 
-pub fn Librarian.new(take app: App = App.new(), size: (Int, Int) = (80, 24)) -> Librarian {
-  var librarian = Librarian { app, session: ui.Session.new(size) }
+pub fn Librarian.new(take plan: Plan = Plan.new(), size: (Int, Int) = (80, 24)) -> Librarian {
+  var librarian = Librarian { app: App.new(plan), session: ui.Session.new(size) }
   librarian.press("")
   librarian
 }
@@ -15,6 +16,10 @@ pub fn Librarian.press(edit self, keys: Str) {
   @session.send_keys(keys, uses_alt: false)
   frame = @session.render((edit provider) => with ui.View = edit provider { view.show(edit @app) })
   @screen = frame.text()
+}
+
+pub fn Librarian.line_with(self, text: Str) -> Text {
+  @screen.lines().first_where(line => line.contains(text)) else panic("no {text} in {@screen}")
 }
 
 // Returns the two rows of the map that show these squares, as long as the map isn't scrolled.

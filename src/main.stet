@@ -7,6 +7,7 @@ import screen_io { ScreenIo }
 import terminal
 import extra/term_ui as ui
 import ./app { App }
+import ./plan { Plan }
 import ./view
 
 // Plans how a library's collection flows through its bookcases.
@@ -30,7 +31,7 @@ fn run_on_screen(edit app: App) -> ui.Ending {
 
 fn main() -> u8 {
   _ = cli.read<Options>("shelf-flow") catch e { return cli.report(e) }
-  var app = App.new()
+  var app = App.new(Plan.new())
   ending = run_on_screen(edit app) catch e {
     return io.report(1, "shelf-flow: can't use the terminal: {e}")
   }

@@ -1,15 +1,50 @@
 // The whole screen, and the keys that work on every page.
 import extra/term_ui as ui
 import extra/tui { Style }
-import ./app { App }
+import ./app { App, Page }
+import ./collection { metres }
 import ./floor_page
+import ./form_dialog
+import ./palette
+import ./subjects_page
+
+fn totals(app: App) {
+  overflow = app.layout.overflow()
+  ui.label("{metres(app.layout.shelved())} m shelved")
+  if overflow > 0 {
+    ui.label("{metres(overflow)} m overflow", style: palette.trouble)
+  }
+}
+
+fn top_line(app: App) {
+  ui.row(gap: 2, () => {
+    ui.row(
+      () => for page in Page.all {
+        ui.label(" {page.key} {page.title} ", style: Style { reverse: page == app.page })
+      }
+    )
+    ui.spacer()
+    totals(app)
+  })
+}
 
 fn status_line(app: App) {
-  if app.notice.is_empty() {
-    ui.label(floor_page.hint(app))
-  } else {
-    ui.label(app.notice, style: Style { color: :yellow, bold: true })
+  if not app.notice.is_empty() {
+    return ui.label(app.notice, style: Style { color: :yellow, bold: true })
   }
+
+  ui.label(match app.page {
+    :floor => floor_page.hint(app)
+    :subjects => subjects_page.hint(app)
+  })
+}
+
+fn common_keys(edit app: App) {
+  for page in Page.all {
+    if ui.is_pressed(:char(page.key)) { app.page = page }
+  }
+
+  if ui.is_pressed(:char('q'), help: "quit") { ui.quit() }
 }
 
 // This runs again after every key or timer, so change the state only inside a handler.
@@ -19,8 +54,14 @@ pub fn show(edit app: App) {
     false
   })
 
-  floor_page.show(edit app)
+  top_line(app)
+  match app.page {
+    :floor => floor_page.show(edit app)
+    :subjects => subjects_page.show(edit app)
+  }
+
+  if app.mode is :arranging { common_keys(edit app) }
   status_line(app)
-  if ui.is_pressed(:char('q'), help: "quit") { ui.quit() }
   ui.key_help()
+  form_dialog.show(edit app)
 }

@@ -1,0 +1,51 @@
+// The page on which the librarian lists the subjects, in the order that they're shelved.
+import extra/term_ui as ui
+import ./app { App }
+import ./collection { metres }
+import ./palette
+
+const columns = [
+  ui.TableColumn { title: "", width: :fixed(3) },
+  ui.TableColumn { title: "Subject" },
+  ui.TableColumn { title: "", width: :fixed(10) },
+  ui.TableColumn { title: "Fills", width: :fixed(10), align: :right },
+  ui.TableColumn { title: "Overflow", width: :fixed(10), align: :right },
+]
+
+fn cell(app: App, at: Size, column: Size) {
+  subject = app.plan.subjects[at]
+  overflow = app.layout.placements[at].overflow
+  match column {
+    0 => ui.label(" {palette.letter(at)} ", style: palette.style(at))
+    1 => ui.label(subject.name)
+    2 => ui.label(if subject.is_childrens { "children's" } else { "" })
+    3 => ui.label("{metres(subject.length)} m", align: :right)
+    else => if overflow > 0 {
+      ui.label("{metres(overflow)} m", style: palette.trouble, align: :right)
+    }
+  }
+}
+
+pub fn hint(app: App) -> Text {
+  if app.plan.subjects.is_empty() { return "Press a to add the first subject." }
+  "The shelves on the path hold {metres(app.layout.capacity)} m, besides their room to grow."
+}
+
+pub fn show(edit app: App) {
+  ui.panel("Subjects, in shelf order", () => {
+    app.selected = ui.table_list(
+      "subjects",
+      columns,
+      app.plan.subjects.size,
+      app.selected,
+      (at, column) => cell(app, at, column),
+    )
+  })
+
+  if ui.is_pressed(:char('a'), help: "add") { app.open_new_subject() }
+  if app.plan.subjects.is_empty() { return }
+  if ui.is_pressed(:char('e'), help: "edit") or ui.is_pressed(:enter) { app.open_subject() }
+  if ui.is_pressed(:char('x'), help: "remove") { app.remove_subject() }
+  if ui.is_pressed(:char('['), help: "earlier") { app.move_subject(-1) }
+  if ui.is_pressed(:char(']'), help: "later") { app.move_subject(1) }
+}
