@@ -2,8 +2,10 @@
 // on a terminal and has room for both faces of a case.
 import extra/tui { Frame, Style }
 import ./app { App }
-import ./floor { Case, Floor }
+import ./floor { Case, Face, Floor }
 import ./grid { Direction, Room, Square }
+import ./layout { Bay, Layout }
+import ./palette { faint }
 import ./route
 
 pub const tile_columns = 4
@@ -31,7 +33,7 @@ table lane(heading: Direction) -> (Size, Char) {
   :west  => (5, '←')
 }
 
-const faint = Style { dim: true }
+const empty_style = Style { color: :numbered(16), background: :numbered(250) }
 const path_style = Style { color: :cyan }
 
 // The part of the room that's on the screen.
@@ -47,18 +49,31 @@ fn Window.square_at(self, index: Size) -> Square {
   Square { x: @corner.x + index % @across, y: @corner.y + index / @across }
 }
 
-fn Window.paint_case(edit self, square: Square, case: Case) {
+// A face's cells fill up like a gauge, and each shows the subject at the middle of its share.
+fn gauge_cell(bay: Bay, cell: Size) -> Cell {
+  filled = bay.filled()
+  cells = if filled == 0 { 0 } else { (filled * 4).ceil_div(bay.capacity) }
+  if cell >= cells { return Cell { char: '_', style: empty_style } }
+  subject =
+    bay.subject_at((2 * cell + 1) * filled / (2 * cells)) else panic("that's within its books")
+  Cell { char: palette.letter(subject), style: palette.style(subject) }
+}
+
+fn Window.paint_case(edit self, square: Square, case: Case, layout: Layout) {
   for side in [case.facing, case.facing.opposite()] {
-    char = if case.has_face(side) { '░' } else { '█' }
-    for at in half(side) { @set(square, at, Cell { char, style: faint }) }
+    bay = layout.bay(Face { square, direction: side })
+    bare = Cell { char: if case.has_face(side) { '░' } else { '█' }, style: faint }
+    for cell, at in half(side) {
+      @set(square, at, if bay is some(on_path) { gauge_cell(on_path, cell) } else { bare })
+    }
   }
 }
 
-fn Window.paint_floor(edit self, floor: Floor) {
+fn Window.paint_floor(edit self, floor: Floor, layout: Layout) {
   for index in 0..@tiles.size {
     square = @square_at(index)
     if floor.cases.get(square) is some(case) {
-      @paint_case(square, case)
+      @paint_case(square, case, layout)
     } else {
       @set(square, 1, Cell { char: '·', style: faint })
     }
@@ -110,7 +125,7 @@ fn Window.copy_to(self, edit frame: Frame, cursor: Square) {
 
 pub fn draw(edit frame: Frame, app: App) {
   var window = Window.around(app.cursor, app.plan.floor.room, frame)
-  window.paint_floor(app.plan.floor)
+  window.paint_floor(app.plan.floor, app.layout)
   window.paint_path(app.plan.floor.path)
   window.copy_to(edit frame, app.cursor)
 }

@@ -3,6 +3,7 @@ import extra/term_ui as ui
 import extra/tui { Key }
 import ./app { App }
 import ./floor_map
+import ./front_view
 import ./grid { Direction }
 
 table keys_for(direction: Direction) -> [Key; 2] {
@@ -57,10 +58,16 @@ pub fn hint(app: App) -> Text {
   ""
 }
 
+const side_width = 26
+
 pub fn show(edit app: App) {
   room = app.plan.floor.room
-  ui.panel("{room.width} × {room.depth} m, at {app.cursor.label()}", () => {
-    ui.canvas((edit frame) => floor_map.draw(edit frame, app))
+  ui.row(height: :fill, () => {
+    ui.panel("{room.width} × {room.depth} m, at {app.cursor.label()}", () => {
+      ui.canvas((edit frame) => floor_map.draw(edit frame, app))
+    })
+
+    ui.column(width: :fixed(side_width), () => front_view.show(app))
   })
 
   match app.mode {

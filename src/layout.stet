@@ -9,7 +9,26 @@ import ./route
 pub data Stretch { subject: Size, level: Size, start: Size, end: Size }
 
 // A face that's on the path. Its stretches are in reading order.
-pub data Bay { face: Face, shelving: Shelving, stretches: List<Stretch> = [] }
+pub data Bay {
+  face: Face,
+  shelving: Shelving,
+  // How many centimetres of books it may hold.
+  capacity: Int,
+  stretches: List<Stretch> = [],
+}
+
+pub fn Bay.filled(self) -> Int { @stretches.sum(stretch => stretch.end - stretch.start) }
+
+// Returns the subject that's this many centimetres of books from the start of the face.
+pub fn Bay.subject_at(self, centimetres: Size) -> Size? {
+  var passed = 0
+  for stretch in @stretches {
+    passed += stretch.end - stretch.start
+    if centimetres < passed { return stretch.subject }
+  }
+
+  none
+}
 
 pub data Layout {
   // These are in the order of the path.
@@ -17,8 +36,6 @@ pub data Layout {
   turn_of: Map<Face, Size>,
   // There's one for each subject.
   placements: List<Placement>,
-  // How many centimetres of books the shelves on the path may hold.
-  capacity: Int,
 }
 
 pub fn Layout.of(plan: Plan) -> Layout {
@@ -26,12 +43,16 @@ pub fn Layout.of(plan: Plan) -> Layout {
   var shelves = List<Shelf>(), turn_and_level = List<(Size, Size)>()
   for turn, face in route.faces_in_order(plan.floor) {
     shelving = plan.floor.case_of(face).shelving
-    bays.push(Bay { face, shelving })
-    turn_of[face] = turn
+    var capacity = 0
     for level in 0..shelving.shelves {
-      shelves.push(Shelf { width: shelving.width, top: shelving.top_of(level) })
+      shelf = Shelf { width: shelving.width, top: shelving.top_of(level) }
+      capacity += shelf.capacity(plan.settings)
+      shelves.push(shelf)
       turn_and_level.push((turn, level))
     }
+
+    bays.push(Bay { face, shelving, capacity })
+    turn_of[face] = turn
   }
 
   placements = pour.pour(shelves, plan.subjects, plan.settings)
@@ -42,12 +63,7 @@ pub fn Layout.of(plan: Plan) -> Layout {
     }
   }
 
-  Layout {
-    bays,
-    turn_of,
-    placements,
-    capacity: shelves.sum(shelf => shelf.capacity(plan.settings)),
-  }
+  Layout { bays, turn_of, placements }
 }
 
 // Returns none if the path doesn't pass this face.
@@ -58,3 +74,5 @@ pub fn Layout.overflow(self) -> Int { @placements.sum(placement => placement.ove
 pub fn Layout.shelved(self) -> Int {
   @placements.sum(placement => placement.pieces.sum(piece => piece.length()))
 }
+
+pub fn Layout.capacity(self) -> Int { @bays.sum(bay => bay.capacity) }

@@ -11,7 +11,7 @@ test "a case fills from the top shelf down, and each shelf from the left" {
     Stretch { subject: 1, level: 1, start: 28, end: 72 },
   ]
   expect layout.bays[1].stretches == [Stretch { subject: 1, level: 0, start: 0, end: 10 }]
-  expect layout.capacity == 864 and layout.overflow() == 0
+  expect layout.capacity() == 864 and layout.overflow() == 0
 }
 
 test "a face that the path doesn't pass holds nothing" {

@@ -28,7 +28,7 @@ fn cell(app: App, at: Size, column: Size) {
 
 pub fn hint(app: App) -> Text {
   if app.plan.subjects.is_empty() { return "Press a to add the first subject." }
-  "The shelves on the path hold {metres(app.layout.capacity)} m, besides their room to grow."
+  "The shelves on the path hold {metres(app.layout.capacity())} m, besides their room to grow."
 }
 
 pub fn show(edit app: App) {
