@@ -35,6 +35,7 @@ fn App.set_plan(edit self, take plan: Plan) {
   @layout = Layout.of(plan)
   @plan = plan
   @selected = min(@selected, max(@plan.subjects.size - 1, 0))
+  @cursor = @plan.floor.room.nearest(@cursor)
 }
 
 fn App.change(edit self, apply: fn(edit Plan)) {
@@ -136,6 +137,16 @@ pub fn App.open_subject(edit self) {
   @form = Form.for_subject(@plan.subjects[@selected])
 }
 
+pub fn App.open_shelving(edit self) {
+  if @case_at_cursor() is some(case) {
+    @form = Form.for_shelving(case.shelving)
+  } else {
+    @notice = "Put the cursor on a case, to change its shelves."
+  }
+}
+
+pub fn App.open_settings(edit self) { @form = Form.for_settings(@plan.floor.room, @plan.settings) }
+
 fn App.apply_form(edit self, form: Form) {
   match form.purpose {
     :add_subject => {
@@ -146,6 +157,17 @@ fn App.apply_form(edit self, form: Form) {
     :change_subject => {
       (at, subject) = (@selected, form.subject())
       @change((edit plan) => plan.subjects[at] = subject)
+    }
+    :change_shelving => {
+      case = @case_at_cursor() else panic("the cursor can't move while a form is open")
+      @put_case(Case { ..case, shelving: form.shelving() })
+    }
+    :change_settings => {
+      (settings, room) = (form.settings(), form.room(@plan.floor.smallest_room()))
+      @change((edit plan) => {
+        plan.settings = settings
+        plan.floor.resize(room)
+      })
     }
   }
 }

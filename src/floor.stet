@@ -1,13 +1,16 @@
 // The room, the bookcases in it and the path that's drawn past them.
 import ./grid { Direction, Room, Square }
 
-// In centimetres. A case has to fit in its square.
-pub type ShelfWidth = Int where 10 <= it <= 100
+// Widths and spacings are in centimetres. A case has to fit in its square.
+pub const min_shelf_width = 10
+pub const max_shelf_width = 100
+pub const min_spacing = 10
+pub const max_spacing = 100
+pub const max_shelves = 12
 
-pub type ShelfCount = Int where 1 <= it <= 12
-
-// In centimetres, from one shelf to the next.
-pub type ShelfSpacing = Int where 10 <= it <= 100
+pub type ShelfWidth = Int where min_shelf_width <= it <= max_shelf_width
+pub type ShelfSpacing = Int where min_spacing <= it <= max_spacing
+pub type ShelfCount = Int where 1 <= it <= max_shelves
 
 // The bottom shelf is this many centimetres above the floor.
 const plinth_height = 10
@@ -55,6 +58,21 @@ pub fn Floor.has_face(self, face: Face) -> Bool {
 
 pub fn Floor.case_of(self, face: Face) -> Case {
   @cases.get(face.square) else panic("a face is only made from a case on this floor")
+}
+
+// Returns the smallest room that has all of the cases and the whole path.
+pub fn Floor.smallest_room(self) -> Room {
+  squares = @cases.keys() + @path
+  Room {
+    width: (squares.map(square => square.x).max() else 0) + 1,
+    depth: (squares.map(square => square.y).max() else 0) + 1,
+  }
+}
+
+pub fn Floor.resize(edit self, room: Room) {
+  require @cases.all((square, _) => room.has(square)) and @path.all(square => room.has(square))
+
+  @room = room
 }
 
 // Replaces any case that's already there. If the path crossed that square, it now skips it.

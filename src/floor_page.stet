@@ -28,6 +28,7 @@ fn arranging_keys(edit app: App) {
   if ui.is_pressed(:char('s'), help: "single") { app.place_case(is_double_sided: false) }
   if ui.is_pressed(:char('d'), help: "double") { app.place_case(is_double_sided: true) }
   if ui.is_pressed(:char('r'), help: "turn") { app.turn_case() }
+  if ui.is_pressed(:char('e'), help: "shelves") { app.open_shelving() }
   if ui.is_pressed(:char('x'), help: "remove") { app.remove_case() }
   if ui.is_pressed(:char('p'), help: "path") { app.start_drawing() }
   if ui.is_pressed(:char('c'), help: "cut path") { app.cut_path() }

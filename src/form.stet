@@ -1,8 +1,11 @@
 // What's typed into a dialog, and how it's read. A number's range is checked here.
 import unicode
 import ./collection { Subject, SubjectName, max_length, metres, parse_metres }
+import ./floor { Shelving, max_shelf_width, max_shelves, max_spacing, min_shelf_width, min_spacing }
+import ./grid { Room, max_room_side }
+import ./settings { Settings, max_growth_percent, max_height }
 
-pub type Purpose = add_subject | change_subject
+pub type Purpose = add_subject | change_subject | change_shelving | change_settings
 
 pub data Field { label: Text, text: Text }
 
@@ -16,6 +19,16 @@ pub data Form {
   // Only a subject's form has this checkbox.
   is_childrens: Bool? = none,
   mistake: Mistake? = none,
+}
+
+fn number_field(label: Str, value: Int) -> Field { Field { label, text: "{value}" } }
+
+fn Form.number(self, field: Size, low: Int, high: Int) -> Int {
+  if unicode.trim(@fields[field].text).to_int() is some(number) and low <= number <= high {
+    return number
+  }
+
+  fail Mistake { field, message: "Type a whole number from {low} to {high}." }
 }
 
 fn subject_fields(name: Str, length: Str) -> List<Field> {
@@ -49,4 +62,46 @@ pub fn Form.subject(self) -> Subject {
   }
 
   Subject { name, length, is_childrens: @is_childrens == true }
+}
+
+pub fn Form.for_shelving(shelving: Shelving) -> Form {
+  fields: List<Field> = [
+    number_field("Shelves", shelving.shelves),
+    number_field("Shelf width (cm)", shelving.width),
+    number_field("Shelf to shelf (cm)", shelving.spacing),
+  ]
+  Form { purpose: :change_shelving, title: "This case, and new ones", fields }
+}
+
+pub fn Form.shelving(self) -> Shelving {
+  Shelving {
+    shelves: @number(0, 1, max_shelves),
+    width: @number(1, min_shelf_width, max_shelf_width),
+    spacing: @number(2, min_spacing, max_spacing),
+  }
+}
+
+pub fn Form.for_settings(room: Room, settings: Settings) -> Form {
+  fields: List<Field> = [
+    number_field("Room to grow (%)", settings.growth_percent),
+    number_field("Children's height (cm)", settings.childrens_height),
+    number_field("Room width (m)", room.width),
+    number_field("Room depth (m)", room.depth),
+  ]
+  Form { purpose: :change_settings, title: "Options", fields }
+}
+
+pub fn Form.settings(self) -> Settings {
+  Settings {
+    growth_percent: @number(0, 0, max_growth_percent),
+    childrens_height: @number(1, 0, max_height),
+  }
+}
+
+// The room can't be made smaller than what's in it needs.
+pub fn Form.room(self, smallest: Room) -> Room {
+  Room {
+    width: @number(2, smallest.width, max_room_side),
+    depth: @number(3, smallest.depth, max_room_side),
+  }
 }

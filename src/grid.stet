@@ -47,5 +47,9 @@ pub data Room { width: RoomSide = 13, depth: RoomSide = 9 }
 
 pub fn Room.has(self, square: Square) -> Bool { 0 <= square.x < @width and 0 <= square.y < @depth }
 
+pub fn Room.nearest(self, square: Square) -> Square {
+  Square { x: square.x.clamp(0, @width - 1), y: square.y.clamp(0, @depth - 1) }
+}
+
 expect Direction.west.right() == :north and Direction.north.left() == :west
 expect Square { x: 2, y: 2 }.step(:north).label() == "3,2"

@@ -31,6 +31,9 @@ pub fn Librarian.tiles(self, x: Size, y: Size, count: Size = 1) -> List<Text> {
   })
 }
 
+// Returns the keys that replace a form's first fields with these answers, and accept it.
+pub fn answers(texts: [Str]) -> Text { texts.map(text => "\x15{text}").join("\t") + "\r" }
+
 pub fn after(keys: Str) -> Librarian {
   var librarian = Librarian.new()
   librarian.press(keys)

@@ -50,14 +50,14 @@ pub fn plan_of(floor: Floor, subjects: [(Str, Length)]) -> Plan {
 pub type Spot = Int where 0 <= it < 30
 
 pub type Amount = Int where 0 <= it <= 1000
-pub type Height = Int where 0 <= it <= 250
+pub type LowHeight = Int where 0 <= it <= 250
 
 pub data Scatter {
   cases: List<(Spot, Direction, Bool, Shelving)>,
   strokes: List<(Spot, List<Direction>)>,
   subjects: List<(Amount, Bool)>,
   growth_percent: GrowthPercent,
-  childrens_height: Height,
+  childrens_height: LowHeight,
 }
 
 fn square_of(spot: Spot) -> Square { Square { x: spot % 6, y: spot / 6 } }

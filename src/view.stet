@@ -44,6 +44,7 @@ fn common_keys(edit app: App) {
     if ui.is_pressed(:char(page.key)) { app.page = page }
   }
 
+  if ui.is_pressed(:char('o'), help: "options") { app.open_settings() }
   if ui.is_pressed(:char('q'), help: "quit") { ui.quit() }
 }
 
