@@ -37,6 +37,10 @@ pub data Face { square: Square, direction: Direction }
 // Where a reader stands to look at this face.
 pub fn Face.front(self) -> Square { @square.step(@direction) }
 
+// Where the next faces of its row would be, for that reader.
+pub fn Face.on_left(self) -> Face { Face { ..self, square: @square.step(@direction.right()) } }
+pub fn Face.on_right(self) -> Face { Face { ..self, square: @square.step(@direction.left()) } }
+
 // The path may visit a square several times, and may skip from one square to a distant one.
 pub type Floor {
   pub readonly room: Room,
@@ -54,6 +58,17 @@ pub fn Floor.is_open(self, square: Square) -> Bool { @room.has(square) and not @
 
 pub fn Floor.has_face(self, face: Face) -> Bool {
   @cases.get(face.square) is some(case) and case.has_face(face.direction)
+}
+
+pub fn Floor.faces(self) -> List<Face> {
+  var faces = List<Face>()
+  for square, case in @cases {
+    for direction in Direction.all {
+      if case.has_face(direction) { faces.push(Face { square, direction }) }
+    }
+  }
+
+  faces
 }
 
 pub fn Floor.case_of(self, face: Face) -> Case {

@@ -25,6 +25,16 @@ table half(side: Direction) -> [Size; 4] {
   :west  => [0, 1, 4, 5]
 }
 
+// Returns the cell at which a number starts if it's to be in the corner where a face begins.
+fn number_start(side: Direction, digits: Size) -> Int {
+  match side {
+    :south => 4
+    :north => 4 - digits
+    :east => 6
+    :west => 0
+  }
+}
+
 // The path keeps to the left of a square, so a walk down an aisle and back shows as two lanes.
 table lane(heading: Direction) -> (Size, Char) {
   :north => (0, '↑')
@@ -39,10 +49,14 @@ const path_style = Style { color: :cyan }
 // The part of the room that's on the screen.
 data Window { corner: Square, across: Size, down: Size, tiles: List<Tile> }
 
-// Does nothing if the square is out of sight.
-fn Window.set(edit self, square: Square, at: Size, cell: Cell) {
+// Returns none if the square is out of sight.
+fn Window.tile(self, square: Square) -> edit Tile? {
   (x, y) = (square.x - @corner.x, square.y - @corner.y)
-  if 0 <= x < @across and 0 <= y < @down { @tiles[y * @across + x].cells[at] = cell }
+  if 0 <= x < @across and 0 <= y < @down { @tiles[y * @across + x] } else { none }
+}
+
+fn Window.set(edit self, square: Square, at: Size, cell: Cell) {
+  if edit @tile(square) is some(tile) { tile.cells[at] = cell }
 }
 
 fn Window.square_at(self, index: Size) -> Square {
@@ -76,6 +90,22 @@ fn Window.paint_floor(edit self, floor: Floor, layout: Layout) {
       @paint_case(square, case, layout)
     } else {
       @set(square, 1, Cell { char: '·', style: faint })
+    }
+  }
+}
+
+// A row's number takes the place of the first letters at its left end, and keeps their colors.
+// There's only room for two digits. The front view names any row.
+fn Window.paint_row_numbers(edit self, layout: Layout) {
+  for index, row in layout.rows {
+    face = row.faces[0]
+    if not row.faces.any(other => layout.turn_of.has(other)) { continue }
+    edit tile = @tile(face.square) else continue
+    digits = "{index + 1}".char_list()
+    if digits.size > 2 { continue }
+    for place, digit in digits {
+      edit cell = tile.cells[number_start(face.direction, digits.size) + place]
+      cell = Cell { char: digit, style: Style { ..cell.style, bold: true } }
     }
   }
 }
@@ -126,6 +156,7 @@ fn Window.copy_to(self, edit frame: Frame, cursor: Square) {
 pub fn draw(edit frame: Frame, app: App) {
   var window = Window.around(app.cursor, app.plan.floor.room, frame)
   window.paint_floor(app.plan.floor, app.layout)
+  window.paint_row_numbers(app.layout)
   window.paint_path(app.plan.floor.path)
   window.copy_to(edit frame, app.cursor)
 }

@@ -1,7 +1,7 @@
 import ./librarian { Librarian }
 import ./sketch { plan_of, sketch, walk }
 
-// One case, with a subject in each quarter of its face.
+// One case, with a subject in each quarter of its face. The row's number hides the first.
 fn quartered(row: Str, x: Int, y: Int) -> List<Text> {
   var floor = sketch(["...", row, "..."])
   walk(edit floor, x, y, "")
@@ -9,14 +9,23 @@ fn quartered(row: Str, x: Int, y: Int) -> List<Text> {
 }
 
 test "a face runs from the left of a reader who stands in front of it" {
-  expect quartered(".v.", 1, 2) == ["████", "abcd"]
-  expect quartered(".^.", 1, 0) == ["dcba", "████"]
-  expect quartered(".>.", 2, 1) == ["██cd", "██ab"]
-  expect quartered(".<.", 0, 1) == ["ab██", "cd██"]
+  expect quartered(".v.", 1, 2) == ["████", "1bcd"]
+  expect quartered(".^.", 1, 0) == ["dcb1", "████"]
+  expect quartered(".>.", 2, 1) == ["██cd", "██1b"]
+  expect quartered(".<.", 0, 1) == ["1b██", "cd██"]
 }
 
 test "a case fills from its left even if the path comes from its right" {
   var floor = sketch(["vvv", "..."])
   walk(edit floor, 2, 1, "w")
-  expect Librarian.new(plan_of(floor, [("A", 216), ("B", 217)])).tiles(0, 0, 3)[1] == "░░░░b___aabb"
+  expect Librarian.new(plan_of(floor, [("A", 216), ("B", 217)])).tiles(0, 0, 3)[1] == "1░░░b___aabb"
+}
+
+test "the legend says where each subject landed, and the status line what the path missed" {
+  var floor = sketch(["v.v.v", "....."])
+  walk(edit floor, 0, 1, "ee")
+  librarian = Librarian.new(plan_of(floor, [("Art", 500), ("Law", 500)]))
+  expect librarian.line_with("Art").ends_with(" 1-2 │")
+  expect librarian.line_with("Law").ends_with(" 2 over │")
+  expect librarian.screen.contains("The path misses 1 face,")
 }

@@ -5,6 +5,7 @@ import ./app { App }
 import ./floor_map
 import ./front_view
 import ./grid { Direction }
+import ./legend
 
 table keys_for(direction: Direction) -> [Key; 2] {
   :north => [:up, :char('k')]
@@ -56,7 +57,12 @@ pub fn hint(app: App) -> Text {
     return "Press p in front of the first case to draw the path."
   }
 
-  ""
+  missed = app.layout.faces_off_path()
+  if missed > 0 {
+    "The path misses {missed.with_noun("face", "faces")}, shown as ░."
+  } else {
+    ""
+  }
 }
 
 const side_width = 26
@@ -68,7 +74,10 @@ pub fn show(edit app: App) {
       ui.canvas((edit frame) => floor_map.draw(edit frame, app))
     })
 
-    ui.column(width: :fixed(side_width), () => front_view.show(app))
+    ui.column(width: :fixed(side_width), () => {
+      legend.show(app)
+      front_view.show(app)
+    })
   })
 
   match app.mode {

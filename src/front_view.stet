@@ -44,7 +44,7 @@ pub fn show(app: App) {
   ui.panel("From the front", height: :fit, () => ui.row(gap: 1, () => {
     for face in faces {
       ui.column(width: :fill, () => {
-        ui.label(face.direction.name)
+        ui.label("Row {app.layout.row_number(face)} {face.direction.name}")
         ui.canvas(height: :fixed(shelves), (edit frame) => draw_face(edit frame, app, face))
       })
     }

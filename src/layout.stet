@@ -3,6 +3,7 @@ import ./floor { Face, Shelving }
 import ./plan { Plan }
 import ./pour { Placement, Shelf }
 import ./route
+import ./rows { Row }
 
 // Part of a subject on one shelf of a face. Level 0 is the top shelf, and `start` and `end` are
 // centimetres from the left, as seen from the front.
@@ -36,6 +37,30 @@ pub data Layout {
   turn_of: Map<Face, Size>,
   // There's one for each subject.
   placements: List<Placement>,
+  rows: List<Row>,
+  // Every face has a row, even if it's off the path.
+  row_of: Map<Face, Size>,
+  // For each subject, the rows that it's in, in the order that it reaches them.
+  rows_of_subject: List<List<Size>>,
+}
+
+fn index_rows(all_rows: [Row]) -> Map<Face, Size> {
+  var row_of = Map<Face, Size>()
+  for index, row in all_rows {
+    for face in row.faces { row_of[face] = index }
+  }
+
+  row_of
+}
+
+fn rows_by_subject(bays: [Bay], row_of: Map<Face, Size>, subject_count: Size) -> List<List<Size>> {
+  var found = List.filled(subject_count, Set<Size>())
+  for bay in bays {
+    row = row_of.get(bay.face) else panic("every face has a row")
+    for stretch in bay.stretches { found[stretch.subject].add(row) }
+  }
+
+  found.map(set => set.keys())
 }
 
 pub fn Layout.of(plan: Plan) -> Layout {
@@ -63,11 +88,21 @@ pub fn Layout.of(plan: Plan) -> Layout {
     }
   }
 
-  Layout { bays, turn_of, placements }
+  all_rows = rows.find(plan.floor, turn_of)
+  row_of = index_rows(all_rows)
+  rows_of_subject = rows_by_subject(bays, row_of, plan.subjects.size)
+  Layout { bays, turn_of, placements, rows: all_rows, row_of, rows_of_subject }
 }
 
 // Returns none if the path doesn't pass this face.
 pub fn Layout.bay(self, face: Face) -> read Bay? { @bays[try @turn_of.get(face)] }
+
+// Rows are numbered from 1.
+pub fn Layout.row_number(self, face: Face) -> Int {
+  (@row_of.get(face) else panic("every face has a row")) + 1
+}
+
+pub fn Layout.faces_off_path(self) -> Int { @row_of.size - @bays.size }
 
 pub fn Layout.overflow(self) -> Int { @placements.sum(placement => placement.overflow) }
 

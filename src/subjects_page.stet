@@ -3,12 +3,14 @@ import extra/term_ui as ui
 import ./app { App }
 import ./collection { metres }
 import ./palette
+import ./rows
 
 const columns = [
   ui.TableColumn { title: "", width: :fixed(3) },
   ui.TableColumn { title: "Subject" },
   ui.TableColumn { title: "", width: :fixed(10) },
   ui.TableColumn { title: "Fills", width: :fixed(10), align: :right },
+  ui.TableColumn { title: "Rows", width: :fixed(12), align: :right },
   ui.TableColumn { title: "Overflow", width: :fixed(10), align: :right },
 ]
 
@@ -20,6 +22,7 @@ fn cell(app: App, at: Size, column: Size) {
     1 => ui.label(subject.name)
     2 => ui.label(if subject.is_childrens { "children's" } else { "" })
     3 => ui.label("{metres(subject.length)} m", align: :right)
+    4 => ui.label(rows.numbers(app.layout.rows_of_subject[at]), align: :right)
     else => if overflow > 0 {
       ui.label("{metres(overflow)} m", style: palette.trouble, align: :right)
     }

@@ -10,7 +10,7 @@ test "a subject is typed in, and what doesn't fit is reported" {
   librarian = after("sjp\r2aArt\r5.5\r")
   expect listed(librarian) == "Art=550"
   expect librarian.line_with("Art").words().list()
-    == ["│", "a", "Art", "5.5", "m", "1.18", "m", "│"]
+    == ["│", "a", "Art", "5.5", "m", "1", "1.18", "m", "│"]
   expect librarian.line_with("Floor").contains("4.32 m shelved  1.18 m overflow")
 }
 
