@@ -4,6 +4,7 @@ import ./form { Form }
 import ./grid { Direction, Square }
 import ./layout { Layout }
 import ./plan { Plan }
+import ./wording
 
 pub table Page | title: Str | key: Char {
   floor        | "Floor"    | '1'
@@ -25,6 +26,8 @@ pub type App {
   pub form: Form? = none,
   // Says why the last key did nothing, or what it did.
   pub notice: Text = "",
+  // The break that `visit_break` goes to next.
+  next_break: Size = 0,
   // A new case is like the last one that was placed or changed, so a row is quick to build.
   last_case: Case = Case { facing: :south, is_double_sided: false },
 }
@@ -34,6 +37,7 @@ pub fn App.new(take plan: Plan) -> App { App { layout: Layout.of(plan), plan } }
 fn App.set_plan(edit self, take plan: Plan) {
   @layout = Layout.of(plan)
   @plan = plan
+  @next_break = 0
   @selected = min(@selected, max(@plan.subjects.size - 1, 0))
   @cursor = @plan.floor.room.nearest(@cursor)
 }
@@ -109,6 +113,16 @@ pub fn App.cut_path(edit self) {
   } else {
     @notice = "Put the cursor on the path, to erase it from there to its end."
   }
+}
+
+// Goes to each break in turn.
+pub fn App.visit_break(edit self) {
+  count = @layout.breaks.size
+  if count == 0 { return @notice.add("The sequence has no breaks.") }
+  found = @layout.breaks[@next_break]
+  @cursor = found.from.front()
+  @notice = "{@next_break + 1} of {count}: {wording.describe_break(found, @plan, @layout)}"
+  @next_break = (@next_break + 1) % count
 }
 
 // ## Subjects

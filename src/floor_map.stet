@@ -2,6 +2,7 @@
 // on a terminal and has room for both faces of a case.
 import extra/tui { Frame, Style }
 import ./app { App }
+import ./breaks { Break }
 import ./floor { Case, Face, Floor }
 import ./grid { Direction, Room, Square }
 import ./layout { Bay, Layout }
@@ -43,6 +44,15 @@ table lane(heading: Direction) -> (Size, Char) {
   :west  => (5, '←')
 }
 
+// The cell of the square in front of a face where that face's mark goes. No lane uses these.
+table mark_cell(face_direction: Direction) -> Size {
+  :south => 1
+  :north => 6
+  :east  => 4
+  :west  => 3
+}
+
+const mark_style = Style { color: :numbered(231), background: :numbered(160), bold: true }
 const empty_style = Style { color: :numbered(16), background: :numbered(250) }
 const path_style = Style { color: :cyan }
 
@@ -124,6 +134,36 @@ fn Window.paint_path(edit self, path: [Square]) {
   if path.first() is some(start) { @set(start, 1, Cell { char: '●', style: path_style }) }
 }
 
+// Draws a straight line of dots, two to a metre, wherever the floor is bare.
+fn Window.paint_leap(edit self, from: Square, to: Square) {
+  (dx, dy) = (to.x - from.x, to.y - from.y)
+  dots = 2 * max(dx.abs(), dy.abs())
+  for dot in 1..dots {
+    column = from.x * tile_columns + 1 + (dx * tile_columns * dot + dots / 2).floor_div(dots)
+    row = from.y * tile_rows + (dy * tile_rows * dot + dots / 2).floor_div(dots)
+    edit tile = @tile(Square { x: column / tile_columns, y: row / tile_rows }) else continue
+    edit cell = tile.cells[row % tile_rows * tile_columns + column % tile_columns]
+    if cell.char is ' ' | '·' { cell = Cell { char: '•', style: palette.trouble } }
+  }
+}
+
+fn Window.mark(edit self, face: Face, char: Char) {
+  @set(face.front(), mark_cell(face.direction), Cell { char, style: mark_style })
+}
+
+// Leaps are marked last, so that nothing hides one.
+fn Window.paint_breaks(edit self, breaks: [Break]) {
+  for found in breaks {
+    if found.kind is :backwards { @mark(found.to, '?') }
+  }
+
+  for found in breaks.filter(other => other.kind is not :backwards) {
+    @paint_leap(found.from.front(), found.to.front())
+    @mark(found.from, '!')
+    @mark(found.to, '!')
+  }
+}
+
 // Returns the first square to show along one side, so that the cursor is near the middle of a room
 // that doesn't fit.
 fn first_shown(cursor: Int, room_side: Int, shown: Int) -> Int {
@@ -158,5 +198,6 @@ pub fn draw(edit frame: Frame, app: App) {
   window.paint_floor(app.plan.floor, app.layout)
   window.paint_row_numbers(app.layout)
   window.paint_path(app.plan.floor.path)
+  window.paint_breaks(app.layout.breaks)
   window.copy_to(edit frame, app.cursor)
 }

@@ -33,6 +33,7 @@ fn arranging_keys(edit app: App) {
   if ui.is_pressed(:char('x'), help: "remove") { app.remove_case() }
   if ui.is_pressed(:char('p'), help: "path") { app.start_drawing() }
   if ui.is_pressed(:char('c'), help: "cut path") { app.cut_path() }
+  if ui.is_pressed(:char('n'), help: "next break") { app.visit_break() }
 }
 
 fn drawing_keys(edit app: App) {
@@ -55,6 +56,10 @@ pub fn hint(app: App) -> Text {
 
   if app.plan.floor.path.is_empty() {
     return "Press p in front of the first case to draw the path."
+  }
+
+  if not app.layout.breaks.is_empty() {
+    return "Browsers lose the thread at each ! and ?. Press n to see why."
   }
 
   missed = app.layout.faces_off_path()

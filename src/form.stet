@@ -3,7 +3,7 @@ import unicode
 import ./collection { Subject, SubjectName, max_length, metres, parse_metres }
 import ./floor { Shelving, max_shelf_width, max_shelves, max_spacing, min_shelf_width, min_spacing }
 import ./grid { Room, max_room_side }
-import ./settings { Settings, max_growth_percent, max_height }
+import ./settings { Settings, max_growth_percent, max_height, max_walk }
 
 pub type Purpose = add_subject | change_subject | change_shelving | change_settings
 
@@ -85,6 +85,7 @@ pub fn Form.for_settings(room: Room, settings: Settings) -> Form {
   fields: List<Field> = [
     number_field("Room to grow (%)", settings.growth_percent),
     number_field("Children's height (cm)", settings.childrens_height),
+    number_field("A leap is more than (m)", settings.longest_walk),
     number_field("Room width (m)", room.width),
     number_field("Room depth (m)", room.depth),
   ]
@@ -95,13 +96,14 @@ pub fn Form.settings(self) -> Settings {
   Settings {
     growth_percent: @number(0, 0, max_growth_percent),
     childrens_height: @number(1, 0, max_height),
+    longest_walk: @number(2, 1, max_walk),
   }
 }
 
 // The room can't be made smaller than what's in it needs.
 pub fn Form.room(self, smallest: Room) -> Room {
   Room {
-    width: @number(2, smallest.width, max_room_side),
-    depth: @number(3, smallest.depth, max_room_side),
+    width: @number(3, smallest.width, max_room_side),
+    depth: @number(4, smallest.depth, max_room_side),
   }
 }

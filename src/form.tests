@@ -24,10 +24,10 @@ test "new options pour the collection again" {
 
 test "the room shrinks only as far as its cases and its path" {
   keys = each("llsho", "llp\rho")
-  expect after(keys + answers(["20", "130", "2"])).screen.contains("from 3 to 100")
-  expect after(keys + answers(["20", "130", "3"])).screen.contains("3 × 9 m")
+  expect after(keys + answers(["20", "130", "4", "2"])).screen.contains("from 3 to 100")
+  expect after(keys + answers(["20", "130", "4", "3"])).screen.contains("3 × 9 m")
 }
 
 test "the cursor stays in a room that shrinks" {
-  expect after("llljjjo" + answers(["20", "130", "2", "1"])).screen.contains("2 × 1 m, at 2,1")
+  expect after("llljjjo" + answers(["20", "130", "4", "2", "1"])).screen.contains("2 × 1 m, at 2,1")
 }

@@ -1,4 +1,5 @@
 // Where the collection lands when it's poured along the path.
+import ./breaks { Break }
 import ./floor { Face, Shelving }
 import ./plan { Plan }
 import ./pour { Placement, Shelf }
@@ -42,6 +43,7 @@ pub data Layout {
   row_of: Map<Face, Size>,
   // For each subject, the rows that it's in, in the order that it reaches them.
   rows_of_subject: List<List<Size>>,
+  breaks: List<Break>,
 }
 
 fn index_rows(all_rows: [Row]) -> Map<Face, Size> {
@@ -91,7 +93,16 @@ pub fn Layout.of(plan: Plan) -> Layout {
   all_rows = rows.find(plan.floor, turn_of)
   row_of = index_rows(all_rows)
   rows_of_subject = rows_by_subject(bays, row_of, plan.subjects.size)
-  Layout { bays, turn_of, placements, rows: all_rows, row_of, rows_of_subject }
+  sequence = bays.filter_map(bay => if bay.stretches.is_empty() { none } else { bay.face })
+  Layout {
+    bays,
+    turn_of,
+    placements,
+    rows: all_rows,
+    row_of,
+    rows_of_subject,
+    breaks: breaks.find(plan.floor, sequence, plan.settings.longest_walk),
+  }
 }
 
 // Returns none if the path doesn't pass this face.

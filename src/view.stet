@@ -14,6 +14,11 @@ fn totals(app: App) {
   if overflow > 0 {
     ui.label("{metres(overflow)} m overflow", style: palette.trouble)
   }
+
+  breaks = app.layout.breaks.size
+  if breaks > 0 {
+    ui.label(breaks.with_noun("break", "breaks"), style: palette.trouble)
+  }
 }
 
 fn top_line(app: App) {

@@ -1,0 +1,96 @@
+import ./collection { Length, Subject }
+import ./grid { Direction, Square }
+import ./layout { Layout }
+import ./librarian { Librarian, answers }
+import ./plan { Plan }
+import ./sketch { Scatter, plan_of, sketch, walk }
+
+fn walked(rows: [Str], x: Int, y: Int, moves: Str, length: Length = 100_000) -> Plan {
+  var floor = sketch(rows)
+  walk(edit floor, x, y, moves)
+  plan_of(floor, [("Art", length)])
+}
+
+fn kinds(plan: Plan) -> List<BreakKind> { Layout.of(plan).breaks.map(found => found.kind) }
+
+test "going round the end of a row isn't a leap, but a metre more is" {
+  expect kinds(walked(["...", "==.", "..."], 0, 2, "eennww")) == []
+  expect kinds(walked(["v....v", "......"], 0, 1, "eeeee")) == [:leap(5)]
+}
+
+test "a leap is measured around the cases" {
+  var plan = walked([".....", "=====", "....."], 2, 2, "")
+  walk(edit plan.floor, 2, 0, "")
+  expect kinds(plan) == [:cut_off]
+  plan.floor.remove(Square { x: 0, y: 1 })
+  expect kinds(plan) == [:leap(6)]
+}
+
+test "there's no leap to a case that has no books" {
+  expect kinds(walked(["v....v", "......"], 0, 1, "eeeee", length: 432)) == []
+}
+
+test "cases that children's books pass over make a leap" {
+  var plan = walked(["vvvvvv", "......"], 0, 1, "eeeee")
+  plan.subjects[0].is_childrens = true
+  plan.settings.childrens_height = 100
+  for x in 1..5 {
+    square = Square { x, y: 0 }
+    var case = copy plan.floor.cases.get(square) else panic("it's in the sketch")
+    case.shelving.spacing = 100
+    plan.floor.place(square, case)
+  }
+
+  expect kinds(plan) == [:leap(5)]
+}
+
+test "a row that's passed the wrong way runs backwards, even in a zigzag" {
+  expect kinds(walked(["vvv", "..."], 2, 1, "ww")) == [:backwards, :backwards]
+  expect kinds(walked(["vv", "..", "^^"], 0, 1, "e")) == [:backwards]
+  expect kinds(walked(["vv", "..", "^^"], 0, 1, "ew")) == []
+}
+
+test "a leap is drawn across the floor, and n describes it" {
+  var librarian = Librarian.new(walked(["v....v", "......"], 0, 1, "eeeee"))
+  expect librarian.tiles(0, 1, 6)[0] == " !→• •→• •→• •→• •→• !  "
+  expect librarian.line_with("Floor").ends_with("1 break")
+  librarian.press("nn")
+  expect librarian.screen.contains("1 of 1: A leap of 5 m from row 1 to row 2, within Art.")
+  expect librarian.app.cursor == Square { x: 0, y: 1 }
+  librarian.press("o" + answers(["20", "130", "5"]) + "n")
+  expect librarian.screen.contains("The sequence has no breaks.")
+}
+
+// Grows the set of squares that can be reached, a metre at a time.
+fn plain_distance(floor: Floor, from: Square, to: Square) -> Int? {
+  var reached = Set.of([from])
+  for metres in 0..floor.room.width * floor.room.depth {
+    if reached.has(to) { return metres }
+    for square in reached.keys() {
+      reached.extend(Direction.all.map(way => square.step(way)).filter(next => floor.is_open(next)))
+    }
+  }
+
+  none
+}
+
+test "every long walk between two faces with books is marked, and no short one is a leap" (
+  scatter: Scatter,
+) {
+  var plan = scatter.plan()
+  plan.subjects.push(Subject { name: "The rest", length: 5000 })
+  plan.settings.longest_walk = 2
+  layout = Layout.of(plan)
+  faces = layout.bays.filter(bay => bay.filled() > 0).map(bay => bay.face)
+  var expected = List<Break>()
+  for at in 1..faces.size {
+    (from, to) = (faces[at - 1], faces[at])
+    if plain_distance(plan.floor, from.front(), to.front()) is some(metres) {
+      if metres > 2 { expected.push(Break { from, to, kind: :leap(metres) }) }
+    } else {
+      expected.push(Break { from, to, kind: :cut_off })
+    }
+  }
+
+  expect layout.breaks.filter(found => found.kind != :backwards) == expected
+}
