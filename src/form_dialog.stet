@@ -3,6 +3,7 @@ import extra/term_ui as ui
 import extra/tui { Style }
 import ./app { App }
 import ./form { Form }
+import ./palette
 
 // Returns true when Enter is pressed in one of them.
 fn inputs(edit form: Form) -> Bool {
@@ -44,8 +45,8 @@ pub fn show(edit app: App) {
     is_entered = inputs(edit form)
     app.form = form
     ui.text(form.mistake?.message else " ", style: Style { color: :red })
-    if ui.is_pressed(:enter, help: "accept") or is_entered { enter(edit app, form) }
-    if ui.is_pressed(:escape, help: "cancel") { app.form = none }
-    ui.key_help()
+    if ui.is_pressed(:enter) or is_entered { enter(edit app, form) }
+    if ui.is_pressed(:escape) { app.form = none }
+    ui.label("Enter accepts. Tab moves on. Ctrl-U clears. Esc cancels.", style: palette.faint)
   })
 }
