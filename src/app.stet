@@ -9,6 +9,7 @@ import ./wording
 pub table Page | title: Str | key: Char {
   floor        | "Floor"    | '1'
   subjects     | "Subjects" | '2'
+  signs        | "Signs"    | '3'
 }
 
 // What the arrow keys do on the floor.

@@ -6,6 +6,7 @@ import ./collection { metres }
 import ./floor_page
 import ./form_dialog
 import ./palette
+import ./signs_page
 import ./subjects_page
 
 fn totals(app: App) {
@@ -41,6 +42,7 @@ fn status_line(app: App) {
   ui.label(match app.page {
     :floor => floor_page.hint(app)
     :subjects => subjects_page.hint(app)
+    :signs => signs_page.hint(app)
   })
 }
 
@@ -64,6 +66,7 @@ pub fn show(edit app: App) {
   match app.page {
     :floor => floor_page.show(edit app)
     :subjects => subjects_page.show(edit app)
+    :signs => signs_page.show(app)
   }
 
   if app.mode is :arranging { common_keys(edit app) }
