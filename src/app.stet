@@ -13,7 +13,7 @@ pub table Page | title: Str | key: Char {
 }
 
 // What the arrow keys do on the floor.
-pub type Mode = arranging | drawing
+pub type Mode = arranging | drawing | carrying(from: Square)
 
 pub type App {
   pub readonly plan: Plan,
@@ -21,12 +21,16 @@ pub type App {
   pub readonly layout: Layout,
   pub page: Page = :floor,
   pub readonly cursor: Square = Square { x: 0, y: 0 },
-  pub mode: Mode = :arranging,
+  pub readonly mode: Mode = :arranging,
   // A position in the list of subjects, or 0 if it's empty.
   pub selected: Size = 0,
   pub form: Form? = none,
   // Says why the last key did nothing, or what it did.
   pub notice: Text = "",
+  undo_plans: List<Frozen<Plan>> = [],
+  redo_plans: List<Frozen<Plan>> = [],
+  // All that's drawn in one go is undone together, so only its first change is recorded.
+  is_in_stroke: Bool = false,
   // The break that `visit_break` goes to next.
   next_break: Size = 0,
   // A new case is like the last one that was placed or changed, so a row is quick to build.
@@ -46,7 +50,29 @@ fn App.set_plan(edit self, take plan: Plan) {
 fn App.change(edit self, apply: fn(edit Plan)) {
   var plan = @plan
   apply(edit plan)
-  if plan != @plan { @set_plan(plan) }
+  if plan == @plan { return }
+  if not @is_in_stroke { @undo_plans.push(Frozen.of(@plan)) }
+  @is_in_stroke = @mode is :drawing
+  @redo_plans.clear()
+  @set_plan(plan)
+}
+
+pub fn App.undo(edit self) {
+  earlier = @undo_plans.pop() else return @notice.add("There's nothing to undo.")
+  @redo_plans.push(Frozen.of(@plan))
+  @set_plan(earlier.value)
+}
+
+pub fn App.redo(edit self) {
+  later = @redo_plans.pop() else return @notice.add("There's nothing to redo.")
+  @undo_plans.push(Frozen.of(@plan))
+  @set_plan(later.value)
+}
+
+// Ends the drawing of a path, or leaves a case that's being carried where it was.
+pub fn App.resume_arranging(edit self) {
+  @mode = :arranging
+  @is_in_stroke = false
 }
 
 // ## Cases
@@ -80,31 +106,50 @@ pub fn App.remove_case(edit self) {
   @change((edit plan) => plan.floor.remove(square))
 }
 
+pub fn App.pick_up_case(edit self) {
+  if @case_at_cursor() is none { return @notice.add("Put the cursor on a case, to move it.") }
+  @mode = :carrying(@cursor)
+}
+
+// The plan doesn't change until the case is put down, so carrying it doesn't harm the path.
+pub fn App.put_down_case(edit self) {
+  :carrying(from) = copy @mode else return
+  to = @cursor
+  if to != from and @case_at_cursor() is not none { return @notice.add("Another case is there.") }
+  case = @plan.floor.cases.get(from) else panic("a case stays where it was while it's carried")
+  @change((edit plan) => {
+    plan.floor.remove(from)
+    plan.floor.place(to, case)
+  })
+
+  @resume_arranging()
+}
+
 // ## The path
 
-// Returns false if nobody could stand there.
-fn App.walk_to(edit self, square: Square) -> Bool {
-  if not @plan.floor.is_open(square) { return false }
+// Does nothing if nobody could stand there.
+fn App.walk_to(edit self, square: Square) {
+  if not @plan.floor.is_open(square) { return }
   @change((edit plan) => _ = plan.floor.extend_path(square))
   @cursor = square
-  true
 }
 
 // The path carries on from the cursor, wherever it ended before.
 pub fn App.start_drawing(edit self) {
-  if @walk_to(@cursor) {
+  if @plan.floor.is_open(@cursor) {
     @mode = :drawing
+    @walk_to(@cursor)
   } else {
     @notice = "The path runs in front of the cases. Start it on open floor."
   }
 }
 
-pub fn App.draw_step(edit self, direction: Direction) { _ = @walk_to(@cursor.step(direction)) }
+pub fn App.draw_step(edit self, direction: Direction) { @walk_to(@cursor.step(direction)) }
 
 pub fn App.erase_step(edit self) {
   if @plan.floor.path.is_empty() { return }
   @change((edit plan) => plan.floor.shorten_path(plan.floor.path.size - 1))
-  if @plan.floor.path.last() is some(end) { @cursor = end } else { @mode = :arranging }
+  if @plan.floor.path.last() is some(end) { @cursor = end } else { @resume_arranging() }
 }
 
 // Erases the path from its last visit to the cursor, so that the rest can be drawn again.

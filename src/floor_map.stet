@@ -199,5 +199,10 @@ pub fn draw(edit frame: Frame, app: App) {
   window.paint_row_numbers(app.layout)
   window.paint_path(app.plan.floor.path)
   window.paint_breaks(app.layout.breaks)
+  if app.mode is :carrying(from) and app.plan.floor.is_open(app.cursor) {
+    case = app.plan.floor.cases.get(from) else panic("a case stays where it was while it's carried")
+    window.paint_case(app.cursor, case, app.layout)
+  }
+
   window.copy_to(edit frame, app.cursor)
 }

@@ -29,10 +29,11 @@ fn arranging_keys(edit app: App) {
   if ui.is_pressed(:char('s'), help: "single") { app.place_case(is_double_sided: false) }
   if ui.is_pressed(:char('d'), help: "double") { app.place_case(is_double_sided: true) }
   if ui.is_pressed(:char('r'), help: "turn") { app.turn_case() }
+  if ui.is_pressed(:char('m'), help: "move") { app.pick_up_case() }
   if ui.is_pressed(:char('e'), help: "shelves") { app.open_shelving() }
   if ui.is_pressed(:char('x'), help: "remove") { app.remove_case() }
   if ui.is_pressed(:char('p'), help: "path") { app.start_drawing() }
-  if ui.is_pressed(:char('c'), help: "cut path") { app.cut_path() }
+  if ui.is_pressed(:char('c'), help: "cut the path") { app.cut_path() }
   if ui.is_pressed(:char('n'), help: "next break") { app.visit_break() }
 }
 
@@ -40,8 +41,14 @@ fn drawing_keys(edit app: App) {
   if pressed_direction() is some(direction) { app.draw_step(direction) }
   if ui.is_pressed(:backspace, help: "step back") { app.erase_step() }
   if ui.is_pressed(:enter, help: "finish") or ui.is_pressed(:escape) or ui.is_pressed(:char('p')) {
-    app.mode = :arranging
+    app.resume_arranging()
   }
+}
+
+fn carrying_keys(edit app: App) {
+  if pressed_direction() is some(direction) { app.move_cursor(direction) }
+  if ui.is_pressed(:enter, help: "put down") or ui.is_pressed(:char('m')) { app.put_down_case() }
+  if ui.is_pressed(:escape, help: "cancel") { app.resume_arranging() }
 }
 
 // Returns what the status line says when there's no notice.
@@ -50,6 +57,7 @@ pub fn hint(app: App) -> Text {
     return "Walk with the arrows, and keep the shelves on your left hand."
   }
 
+  if app.mode is :carrying(from) { return "Carry the case from {from.label()} with the arrows." }
   if app.plan.floor.cases.is_empty() {
     return "Move with the arrows, and place a case with s or d."
   }
@@ -88,5 +96,6 @@ pub fn show(edit app: App) {
   match app.mode {
     :arranging => arranging_keys(edit app)
     :drawing => drawing_keys(edit app)
+    :carrying(_) => carrying_keys(edit app)
   }
 }

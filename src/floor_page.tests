@@ -49,3 +49,14 @@ test "the path is cut at the cursor" { expect path_of(after("plll\rhc")) == "1,1
 test "a case that's put on the path leaves a gap in it" {
   expect path_of(after("pll\rhs")) == "1,1 3,1"
 }
+
+test "a case is carried across the path without harming it" {
+  librarian = after("srjpl\rhkmjj\r")
+  expect librarian.app.plan.floor.cases.keys().map(square => square.label()) == ["1,3"]
+  expect librarian.tiles(0, 2) == ["░░██", "░░██"] and path_of(librarian) == "1,2 2,2"
+}
+
+test "a case isn't put down on another, and Esc leaves it where it was" {
+  expect after("sldmh\r").screen.contains("Another case is there.")
+  expect after("sldmh\rj\x1b").app.plan == after("sld").app.plan
+}

@@ -51,6 +51,8 @@ fn common_keys(edit app: App) {
     if ui.is_pressed(:char(page.key)) { app.page = page }
   }
 
+  if ui.is_pressed(:char('u'), help: "undo") { app.undo() }
+  if ui.is_pressed(:char('U'), help: "redo") { app.redo() }
   if ui.is_pressed(:char('o'), help: "options") { app.open_settings() }
   if ui.is_pressed(:char('q'), help: "quit") { ui.quit() }
 }
