@@ -27,6 +27,8 @@ pub type App {
   pub form: Form? = none,
   // Says why the last key did nothing, or what it did.
   pub notice: Text = "",
+  // This stays on the screen until a save works.
+  pub save_problem: Text = "",
   undo_plans: List<Frozen<Plan>> = [],
   redo_plans: List<Frozen<Plan>> = [],
   // All that's drawn in one go is undone together, so only its first change is recorded.

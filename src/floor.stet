@@ -1,4 +1,5 @@
 // The room, the bookcases in it and the path that's drawn past them.
+import json { Json }
 import ./grid { Direction, Room, Square }
 
 // Widths and spacings are in centimetres. A case has to fit in its square.
@@ -51,6 +52,8 @@ pub type Floor {
   claim every square, _ in @cases { @room.has(square) }
   // The path never goes through a wall or a case.
   claim every square in @path { @room.has(square) and not @cases.has(square) }
+
+pub Floor is Json
 
 pub fn Floor.new(room: Room) -> Floor { Floor { room, cases: Map(), path: [] } }
 

@@ -1,14 +1,20 @@
 // These tests run the real main on a fake terminal. Time is simulated, so waiting takes no time.
 import sockets { FakeSignals }
-import system { FakeEnv, FakeLog, FakeStdin, FakeStdout }
+import system { FakeDisk, FakeEnv, FakeLog, FakeStdin, FakeStdout }
 import unix { FakeTerminal }
+import ./plan { Plan }
 
-with Env = FakeEnv.new(),
+with Env = FakeEnv { vars: Map(), arguments: ["plan.json"] },
+  Fs, Disk, FileInfo, FileControl = FakeDisk.new(),
   Log = FakeLog.new(),
   Signals = FakeSignals.new(),
   Stdin = FakeStdin { input: [], stays_open: true },
   Stdout, Console = FakeStdout.new(),
   Terminal = FakeTerminal.new()
+
+fn saved_plan() -> Plan { Storage.open("plan.json").plan }
+
+fn has_logged(text: Str) -> Bool { Log.lines.any(line => line.contains(text)) }
 
 test "q quits, and the terminal is put back" {
   // If the q were lost, the program would rightly keep running.
@@ -19,20 +25,64 @@ test "q quits, and the terminal is put back" {
   expect Stdout.out.contains("████")
 }
 
-test "Ctrl-C isn't a success" {
+test "Ctrl-C isn't a success, but the plan is saved" {
   run_as_written()
-  Stdin.after(1s, "\x03")
-  expect main() == 130
+  Stdin.after(1s, "s\x03")
+  expect main() == 130 and saved_plan().floor.cases.size == 1
 }
 
-test "the terminal is put back after SIGTERM" {
+test "after SIGTERM the terminal is put back, and the next run carries on" {
   run_as_written()  // If the signal were lost, the program would rightly keep running.
+  Stdin.after(900ms, "s")
   Signals.after(1s, :term)
   _ = main()
   expect Terminal.mode is :normal and Signals.exit_signal == :term
+
+  Stdin.after(1s, "ldq")
+  expect main() == 0 and saved_plan().floor.cases.size == 2
 }
 
 test "it says so if there's no terminal" {
   Terminal.attached = false
-  expect main() == 1 and Log.lines.any(line => line.contains("can't use the terminal"))
+  expect main() == 1 and has_logged("can't use the terminal")
+}
+
+test "no file is made until there's something to keep" {
+  run_as_written()
+  Stdin.after(2s, "lq")
+  expect main() == 0 and not Fs.files.has("plan.json")
+}
+
+test "the example starts a new plan, but never replaces one" {
+  run_as_written()
+  Env.arguments = ["--example", "plan.json"]
+  Stdin.after(1s, "lxq")
+  expect main() == 0 and saved_plan().subjects == example.plan().subjects
+  expect main() == 1 and has_logged("already has a plan") and saved_plan() != example.plan()
+}
+
+test "a plan that can't be saved is reported at once, and printed at the end" {
+  run_as_written()
+  Fs.free_bytes = 0
+  Stdin.after(1s, "s")
+  Stdin.after(3s, "q")
+  expect main() == 1 and Stdout.out.contains("Not saved")
+  expect Stdout.out.contains(`"is_double_sided":false`)
+}
+
+test "a file that isn't a sound plan is left alone" {
+  run_as_written()
+  good = json.encode(example.plan())
+  text = each(
+    "shopping list",
+    "",
+    good.replace(`"width":13`, `"width":3`),
+    good.replace(`"path":[{"x":1,"y":1}`, `"path":[{"x":1,"y":0}`),
+    good.replace(`"path":[{"x":1`, `"path":[{"x":9223372036854775807`),
+    good.replace(`"length":800`, `"length":-1`),
+    good.replace("Fiction", `\u001b[2J`),
+    good.replace("is_childrens", "is_children"),
+  )
+  Fs.files["plan.json"] = copy text.bytes
+  expect main() == 1 and has_logged("can't read the plan") and Fs.files["plan.json"] == text
 }

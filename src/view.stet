@@ -72,6 +72,7 @@ pub fn show(edit app: App) {
   }
 
   if app.mode is :arranging { common_keys(edit app) }
+  if not app.save_problem.is_empty() { ui.label(app.save_problem, style: palette.trouble) }
   status_line(app)
   ui.key_help()
   form_dialog.show(edit app)

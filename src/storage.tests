@@ -1,0 +1,47 @@
+import sim
+import system { FakeDisk }
+import tasks
+import ./sketch { Scatter }
+
+with Fs, Disk, FileInfo, FileControl = FakeDisk.new()
+
+fn numbered(number: u8) -> Plan {
+  var plan = Plan.new()
+  plan.settings.childrens_height = number
+  plan
+}
+
+fn on_disk() -> Plan { Storage.open("plan.json").plan }
+
+test "a plan reads back as it was saved" (scatter: Scatter) {
+  var storage = Storage.open("plan.json")
+  storage.save("plan.json", scatter.plan())
+  expect on_disk() == scatter.plan()
+}
+
+test "of two runs that save at once, one wins and the other is told" {
+  opened = Storage.open("plan.json")
+  is_saved = tasks.map_index(2, run => {
+    var storage = copy opened
+    storage.save("plan.json", numbered(u8(run))) catch ChangedElsewhere {} { return false }
+    true
+  })
+
+  expect is_saved.count(it_is => it_is) == 1
+  expect is_saved[on_disk().settings.childrens_height]
+}
+
+test "whatever fails, the file holds a whole plan, and the next save works" {
+  var storage = Storage.open("plan.json")
+  storage.save("plan.json", numbered(1))
+  simulate(() => {
+    for number in 2..=3 {
+      storage.save("plan.json", numbered(u8(number))) catch _ {}
+    }
+  })
+
+  expect 1 <= on_disk().settings.childrens_height <= 3
+  storage.save("plan.json", numbered(1))
+  Disk.restart(Sim.below(9))
+  expect on_disk() == numbered(1)
+}
