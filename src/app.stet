@@ -29,6 +29,8 @@ pub type App {
   pub notice: Text = "",
   // This stays on the screen until a save works.
   pub save_problem: Text = "",
+  // The signs page sets this, and main, which can reach files, clears it.
+  pub wants_printout: Bool = false,
   undo_plans: List<Frozen<Plan>> = [],
   redo_plans: List<Frozen<Plan>> = [],
   // All that's drawn in one go is undone together, so only its first change is recorded.

@@ -2,6 +2,7 @@
 //
 // Plans how a library's collection flows through its bookcases, and keeps the plan in FILE.
 import cli
+import error
 import io
 import json
 import screen_io { ScreenIo }
@@ -9,14 +10,18 @@ import terminal
 import extra/term_ui as ui
 import ./app { App }
 import ./example
+import ./layout { Layout }
+import ./signs
 import ./storage { Storage }
 import ./view
 
 // Plans how a library's collection flows through its bookcases.
 data Options {
-  file: cli.File?,  // where the plan is kept (default: floor-plan.json)
-  example: Bool,    // start a new plan from a small branch library
-}
+  file: cli.File?,   // where the plan is kept (default: floor-plan.json)
+  example: Bool,     // start a new plan from a small branch library
+  signs: cli.File?,  // where p writes the signs (default: signs.txt)
+  print: Bool,       // print the signs and the overflow, and don't open the screen
+} where not print or signs is none, "--print writes to standard output, so leave out --signs"
 
 Options is cli.Cli { file as "FILE" }
 
@@ -25,6 +30,8 @@ const time_to_stop = 5s
 const save_interval = 500ms
 
 type Failure { message: LogLine }
+
+data Paths { plan: Path, signs: Path }
 
 type State { app: App, storage: Storage }
 
@@ -36,12 +43,30 @@ fn autosave(path: Path, edit state: State) {
   }
 }
 
+fn write_signs(paths: Paths, edit state: State) {
+  // Two names can only be compared once the file exists. `autosave` reports a failure here.
+  state.storage.save(paths.plan, state.app.plan) catch _ {}
+  if io.is_same_file(paths.plan, paths.signs) { fail error.other("that's the plan's own file") }
+  io.save(paths.signs, signs.printout(state.app.plan, state.app.layout))
+}
+
+fn print_if_asked(paths: Paths, edit state: State) {
+  if not replace(edit state.app.wants_printout, false) { return }
+  write_signs(paths, edit state) catch e {
+    state.app.notice = "The signs weren't written: {e}"
+    return
+  }
+
+  state.app.notice = "The signs are in {paths.signs.display()}."
+}
+
 // Takes over the terminal, runs the view until it ends, and then puts the terminal back.
-fn run_on_screen(path: Path, edit state: State) -> ui.Ending {
+fn run_on_screen(paths: Paths, edit state: State) -> ui.Ending {
   (ending, received) = terminal.full_screen(time_to_stop, screen => with ScreenIo = screen.io() {
     ui.run(edit state, (edit draft, edit provider) => with ui.View = edit provider {
       view.show(edit draft.app)
-      autosave(path, edit draft)
+      autosave(paths.plan, edit draft)
+      print_if_asked(paths, edit draft)
     })
   }) catch e {
     fail Failure { message: "can't use the terminal: {e}" }
@@ -52,20 +77,9 @@ fn run_on_screen(path: Path, edit state: State) -> ui.Ending {
   ending
 }
 
-fn run(options: Options) -> u8 {
-  path: Path = if options.file is some(file) { file.path() } else { "floor-plan.json" }
-  storage = Storage.open(path) catch e { fail Failure { message: "can't read the plan: {e}" } }
-  if options.example and storage.has_file() {
-    fail Failure { message: "that file already has a plan, so name a new one for --example" }
-  }
-
-  var state = State {
-    app: App.new(if options.example { example.plan() } else { storage.plan }),
-    storage,
-  }
-
-  ending = run_on_screen(path, edit state)
-  state.storage.save(path, state.app.plan) catch e {
+fn edit_plan(paths: Paths, take state: State) -> u8 {
+  ending = run_on_screen(paths, edit state)
+  state.storage.save(paths.plan, state.app.plan) catch e {
     Console.print(json.encode(state.app.plan))
     fail Failure { message: "can't save the plan, so it's printed above: {e}" }
   }
@@ -74,6 +88,36 @@ fn run(options: Options) -> u8 {
     :quit => 0
     :interrupted => 130  // as a shell reports Ctrl-C
   }
+}
+
+fn run(options: Options) -> u8 {
+  paths = Paths {
+    plan: if options.file is some(file) { file.path() } else { "floor-plan.json" },
+    signs: if options.signs is some(file) { file.path() } else { "signs.txt" },
+  }
+
+  storage = Storage.open(paths.plan) catch e {
+    fail Failure { message: "can't read the plan: {e}" }
+  }
+
+  if options.example and storage.has_file() {
+    fail Failure { message: "that file already has a plan, so name a new one for --example" }
+  }
+
+  plan = if options.example { example.plan() } else { storage.plan }
+  if not options.print {
+    return edit_plan(paths, State { app: App.new(plan), storage })
+  }
+
+  if not (options.example or storage.has_file()) {
+    fail Failure { message: "there's no plan to print in {paths.plan.display()}" }
+  }
+
+  io.write_stdout(signs.printout(plan, Layout.of(plan))) catch e {
+    fail Failure { message: "can't print the signs: {e}" }
+  }
+
+  0
 }
 
 fn main() -> u8 {

@@ -86,3 +86,31 @@ test "a file that isn't a sound plan is left alone" {
   Fs.files["plan.json"] = copy text.bytes
   expect main() == 1 and has_logged("can't read the plan") and Fs.files["plan.json"] == text
 }
+
+fn example_printout() -> Text { signs.printout(example.plan(), Layout.of(example.plan())) }
+
+test "p writes the signs to a file" {
+  run_as_written()
+  Env.arguments = ["--example", "plan.json"]
+  Stdin.after(1s, "3p")
+  Stdin.after(2s, "q")
+  expect main() == 0 and Fs.files["signs.txt"] == example_printout().bytes
+  expect Stdout.out.contains("signs.txt.")
+}
+
+test "the signs never replace the plan" {
+  run_as_written()
+  Env.arguments = ["--example", "plan.json", "--signs", "./plan.json"]
+  Stdin.after(each(1ms, 1s), "3p")
+  Stdin.after(2s, "q")
+  expect main() == 0 and saved_plan() == example.plan() and Stdout.out.contains("own file")
+}
+
+test "--print needs a plan, but no terminal" {
+  run_as_written()
+  Terminal.attached = false
+  Env.arguments = ["--print", "plan.json"]
+  expect main() == 1 and has_logged("no plan to print")
+  Fs.files["plan.json"] = json.encode(example.plan()).into_bytes()
+  expect main() == 0 and Stdout.out == example_printout().bytes
+}

@@ -1,5 +1,6 @@
 // The sign for the end of each row.
 import extra/tui { Run }
+import ./collection { metres }
 import ./layout { Layout }
 import ./plan { Plan }
 import ./rows { Row }
@@ -57,4 +58,19 @@ pub fn sign(index: Size, plan: Plan, layout: Layout) -> List<Text> {
 
   lines.push("└{rule}┘")
   lines
+}
+
+// Returns all of the signs, and then what none of them lists because it didn't fit.
+pub fn printout(plan: Plan, layout: Layout) -> Text {
+  var text = ""
+  for index in 0..layout.rows.size { text.add(sign(index, plan, layout).join("\n") + "\n\n") }
+
+  text.add("Shelved: {metres(layout.shelved())} m\nOverflow: {metres(layout.overflow())} m\n")
+  for at, placement in layout.placements {
+    if placement.overflow > 0 {
+      text.add("  {plan.subjects[at].name}: {metres(placement.overflow)} m\n")
+    }
+  }
+
+  text
 }

@@ -67,3 +67,9 @@ test "the signs page scrolls to the last row" {
   expect librarian.screen.contains("ROW 7")
   expect after("3").screen.contains("There are no rows yet.")
 }
+
+test "the printout has every sign, and then the overflow" {
+  text = printout(example.plan(), Layout.of(example.plan()))
+  expect text.count("ROW ") == 7
+  expect text.ends_with("┘\n\nShelved: 168.48 m\nOverflow: 1.22 m\n  Junior facts: 1.22 m\n")
+}

@@ -8,9 +8,11 @@ pub fn hint(app: App) -> Text {
   "{app.layout.rows.size.with_noun("sign", "signs")}. The arrows scroll."
 }
 
-pub fn show(app: App) {
+pub fn show(edit app: App) {
   ui.panel("Signs", padding: (1, 0), () => ui.scroll_list("signs", app.layout.rows.size, row => {
     for line in signs.sign(row, app.plan, app.layout) { ui.label(line) }
     ui.label("")
   }))
+
+  if ui.is_pressed(:char('p'), help: "print to a file") { app.wants_printout = true }
 }

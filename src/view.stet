@@ -68,7 +68,7 @@ pub fn show(edit app: App) {
   match app.page {
     :floor => floor_page.show(edit app)
     :subjects => subjects_page.show(edit app)
-    :signs => signs_page.show(app)
+    :signs => signs_page.show(edit app)
   }
 
   if app.mode is :arranging { common_keys(edit app) }
