@@ -1,0 +1,66 @@
+#!/usr/bin/env python3
+"""Runs the built program, $PROGRAM, on the largest room, packed with the tallest cases.
+
+The path skips between the far ends of the room at every step, which is the worst case for the
+search for leaps.
+"""
+import fcntl
+import json
+import os
+import pty
+import re
+import struct
+import subprocess
+import termios
+from decimal import Decimal
+
+SIDE = 100
+case = {
+    "facing": "south",
+    "is_double_sided": True,
+    "shelving": {"width": 100, "shelves": 12, "spacing": 10},
+}
+squares = [{"x": x, "y": y} for y in range(SIDE) for x in range(1, SIDE)]
+cases = [[square, case] for square in squares if square["y"] % 2 == 1]
+aisles = [square for square in squares if square["y"] % 2 == 0]
+path = [square for pair in zip(aisles, reversed(aisles)) for square in pair][: len(aisles)]
+subjects = [{"name": f"Subject {n}", "length": 1000} for n in range(10_000)]
+floor = {"room": {"width": SIDE, "depth": SIDE}, "cases": cases, "path": path}
+with open("plan.json", "w") as file:
+    json.dump({"floor": floor, "subjects": subjects}, file)
+
+
+def check_printout(text, faces):
+    totals = dict(re.findall(r"^(Shelved|Overflow): (\S+) m$", text, re.M))
+    assert Decimal(totals["Shelved"]) == faces * 12 * Decimal("0.8"), totals
+    assert Decimal(totals["Shelved"]) + Decimal(totals["Overflow"]) == 100_000, totals
+    assert text.count("│ ROW ") == SIDE
+
+
+# The last run of cases has one side against the wall.
+faces = 2 * len(cases) - (SIDE - 1)
+command = [os.environ["PROGRAM"], "plan.json"]
+check_printout(subprocess.check_output(command + ["--print"]).decode(), faces)
+
+keyboard, terminal = pty.openpty()
+fcntl.ioctl(terminal, termios.TIOCSWINSZ, struct.pack("4H", 60, 200, 0, 0))
+program = subprocess.Popen(command, stdin=terminal, stdout=terminal)
+os.close(terminal)
+
+screen = b""
+while b"breaks" not in screen:
+    screen += os.read(keyboard, 65536)
+
+# Remove the first case, visit a break and each page, print the signs, and quit.
+os.write(keyboard, b"ljxn23pq")
+try:
+    while os.read(keyboard, 65536):
+        pass
+except OSError:
+    pass  # On Linux, this is how a read says that the program has closed the terminal.
+
+assert program.wait() == 0
+with open("signs.txt", encoding="utf-8") as file:
+    check_printout(file.read(), faces - 2)
+with open("plan.json") as file:
+    assert len(json.load(file)["floor"]["cases"]) == len(cases) - 1
