@@ -94,3 +94,11 @@ test "every long walk between two faces with books is marked, and no short one i
 
   expect layout.breaks.filter(found => found.kind != :backwards) == expected
 }
+
+test "a row that runs backwards is marked, and doesn't hide a face that's missed" {
+  var librarian = Librarian.new(walked(["vv.v", "...."], 1, 1, "w"))
+  expect librarian.tiles(0, 1)[0] == " ?  "
+  expect librarian.line_with("The path misses 1 face").contains("Browsers lose the thread")
+  librarian.press("n")
+  expect librarian.screen.contains("Row 1 runs from right to left, within Art.")
+}

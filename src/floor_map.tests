@@ -27,5 +27,5 @@ test "the legend says where each subject landed, and the status line what the pa
   librarian = Librarian.new(plan_of(floor, [("Art", 500), ("Law", 500)]))
   expect librarian.line_with("Art").ends_with(" 1-2 │")
   expect librarian.line_with("Law").ends_with(" 2 over │")
-  expect librarian.screen.contains("The path misses 1 face,")
+  expect librarian.screen.contains("The path misses 1 face (░).")
 }

@@ -66,16 +66,17 @@ pub fn hint(app: App) -> Text {
     return "Press p in front of the first case to draw the path."
   }
 
-  if not app.layout.breaks.is_empty() {
-    return "Browsers lose the thread at each ! and ?. Press n to see why."
-  }
-
+  var troubles = List<Text>()
   missed = app.layout.faces_off_path()
   if missed > 0 {
-    "The path misses {missed.with_noun("face", "faces")}, shown as ░."
-  } else {
-    ""
+    troubles.push("The path misses {missed.with_noun("face", "faces")} (░).")
   }
+
+  if not app.layout.breaks.is_empty() {
+    troubles.push("Browsers lose the thread at the red marks.")
+  }
+
+  troubles.join(" ")
 }
 
 const side_width = 26
