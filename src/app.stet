@@ -230,7 +230,7 @@ fn App.apply_form(edit self, form: Form) {
       (settings, room) = (form.settings(), form.room(@plan.floor.smallest_room()))
       @change((edit plan) => {
         plan.settings = settings
-        plan.floor.resize(room)
+        plan.floor.resize(room)  // allow(slow-guard): it runs once, when the form is accepted.
       })
     }
   }
