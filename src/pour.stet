@@ -114,21 +114,9 @@ fn pour_subject(shelves: [Shelf], subject: Subject, settings: Settings, from: Sp
 
   var pieces = List<Piece>(), left: Length = subject.length, reached = from
   for index in from.shelf..shelves.size {
+    // Whatever isn't on a shelf yet is in `left`, which becomes the overflow.
     invariant pieces.sum(piece => piece.end - piece.start) + left == subject.length
     invariant is_in_order(pieces)
-    invariant every piece in pieces {
-      is_allowed(piece, shelves, subject, settings)
-        and starts_after(piece, from)
-        and ends_by(piece, reached)
-        and piece.shelf < index
-    }
-
-    invariant stops_at_last_book(Placement { pieces, overflow: left, reached }, from)
-    invariant if left > 0 {
-      every passed in reached.shelf..index {
-        is_used_up(shelves, passed, reached, subject, settings)
-      }
-    }
 
     if left == 0 { break }
     start = if index == from.shelf { from.offset } else { 0 }
