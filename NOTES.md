@@ -14,3 +14,21 @@
 5. Every shelf keeps the room to grow that I asked for.
 6. Every leap is marked, and every row has a sign that says what is really on it.
 7. My plan is never lost or overwritten without my being told.
+
+## Other rules
+- A face fills from its top shelf down, and is finished before the next one starts. A subject starts right after the one before it, on the same shelf.
+- A face takes its turn when the path first passes it on the left hand. One that's only ever passed on the right takes its turn when it's first passed.
+- Room to grow is rounded up to a whole centimetre on each shelf. It starts at 20%.
+- The bottom shelf is 10 cm above the floor. The children's height starts at 130 cm.
+- High shelves that children's books pass over stay empty. If children's books overflow, the next subject still carries on from the last book that was shelved.
+- A leap is a walk of more than 4 m, unless that's changed, between the fronts of two consecutive faces that hold books. Having no way to walk between them counts as one.
+- A row runs backwards where a face's right-hand neighbour was one of the last two faces to be filled.
+- Rows are numbered in the order that the path reaches them, so the numbers can change with the path. The map leaves out the numbers of rows that are off the path, and those above 99.
+- Each row has one sign, for its left end, even if it has no books.
+- A case that's put on the path leaves a gap in the path. A new case copies the last one that was placed or changed.
+- The room can't shrink past a case or the path.
+- A room is at most 100 m each way. A case has 1 to 12 shelves, 10 to 100 cm wide and 10 to 100 cm apart. Room to grow is at most 90%, and a subject at most 1,000 km.
+- All that's drawn in one go is one step of undo. Undo doesn't outlast the run.
+- A change is saved within about half a second. A file that isn't a valid plan is refused, and one that something else has changed since it was opened isn't overwritten.
+- A failed save is shown until one works. If the last one fails, the plan is printed as JSON and the exit code is 1.
+- Writing the signs replaces their file, unless that's the plan's own.
