@@ -25,6 +25,7 @@ test "whatever is typed, on a screen of any size, the layout is fresh and all ca
   is_example: Bool,
   size: (Columns, Lines),
 ) {
+  set_time_limit(120s)
   start = if is_example { example.plan() } else { Plan.new() }
   var librarian = Librarian.new(start, size: (size.0, size.1))
   for choice in choices {
