@@ -84,6 +84,34 @@ spec fn has_no_room_after(
   every index in spot.shelf..shelves.size { is_used_up(shelves, index, spot, subject, settings) }
 }
 
+// Each piece starts right after the last book, or at the left end of a later shelf.
+spec fn is_packed_left(pieces: [Piece], from: Spot) -> Bool {
+  every piece in pieces {
+    piece.start == if piece.shelf == from.shelf { from.offset } else { 0 }
+  }
+}
+
+// One of the pieces leaves nothing of this shelf but its room to grow.
+spec fn fills(pieces: [Piece], shelves: [Shelf], index: Int, settings: Settings) -> Bool {
+  0 <= index < shelves.size and any piece in pieces {
+    piece.shelf == index and not leaves_room_to_grow(shelves[index], piece.end + 1, settings)
+  }
+}
+
+// The subject filled every shelf that it went past, apart from those that could take none of it.
+spec fn skips_nothing(
+  placement: Placement,
+  from: Spot,
+  shelves: [Shelf],
+  subject: Subject,
+  settings: Settings,
+) -> Bool {
+  every index in from.shelf..placement.reached.shelf {
+    is_used_up(shelves, index, from, subject, settings)
+      or fills(placement.pieces, shelves, index, settings)
+  }
+}
+
 // Returns how many centimetres of the shelf may hold books.
 pub fn Shelf.capacity(self, settings: Settings) -> Size {
   claim leaves_room_to_grow(self, result, settings)
@@ -107,6 +135,8 @@ fn pour_subject(shelves: [Shelf], subject: Subject, settings: Settings, from: Sp
       and ends_by(piece, result.reached)
   }
 
+  claim is_packed_left(result.pieces, from)
+  claim skips_nothing(result, from, shelves, subject, settings)
   claim stops_at_last_book(result, from)
   claim if result.overflow > 0 {
     has_no_room_after(result.reached, shelves, subject, settings)
@@ -117,6 +147,12 @@ fn pour_subject(shelves: [Shelf], subject: Subject, settings: Settings, from: Sp
     // Whatever isn't on a shelf yet is in `left`, which becomes the overflow.
     invariant pieces.sum(piece => piece.end - piece.start) + left == subject.length
     invariant is_in_order(pieces)
+    invariant every piece in pieces { piece.shelf < index }
+    invariant every passed in from.shelf..index {
+      is_used_up(shelves, passed, from, subject, settings)
+        or fills(pieces, shelves, passed, settings)
+        or (left == 0 and passed >= reached.shelf)
+    }
 
     if left == 0 { break }
     start = if index == from.shelf { from.offset } else { 0 }
@@ -132,6 +168,11 @@ fn pour_subject(shelves: [Shelf], subject: Subject, settings: Settings, from: Sp
 }
 
 const first_spot = Spot { shelf: 0, offset: 0 }
+
+// Where the subject at this position carries on from.
+spec fn start_of(placements: [Placement], at: Int) -> Spot {
+  if 0 < at <= placements.size { placements[at - 1].reached } else { first_spot }
+}
 
 // Returns one placement for each subject.
 pub fn pour(shelves: [Shelf], subjects: [Subject], settings: Settings) -> List<Placement> {
@@ -158,10 +199,14 @@ pub fn pour(shelves: [Shelf], subjects: [Subject], settings: Settings) -> List<P
     every piece in placement.pieces { is_allowed(piece, shelves, subjects[at], settings) }
   }
 
-  // A subject only overflows when nothing after the last book that was shelved could take it.
+  // No subject leaves a gap, or goes past a shelf that could take more of it.
+  claim every at, placement in result { is_packed_left(placement.pieces, start_of(result, at)) }
   claim every at, placement in result {
-    stops_at_last_book(placement, if at == 0 { first_spot } else { result[at - 1].reached })
+    skips_nothing(placement, start_of(result, at), shelves, subjects[at], settings)
   }
+
+  // A subject only overflows when nothing after the last book that was shelved could take it.
+  claim every at, placement in result { stops_at_last_book(placement, start_of(result, at)) }
 
   claim every at, placement in result {
     placement.overflow == 0 or has_no_room_after(placement.reached, shelves, subjects[at], settings)
