@@ -1,10 +1,13 @@
 // Where the collection lands when it's poured along the path.
+part proofs/layout
+
 import ./breaks { Break }
 import ./floor { Face, Shelving }
 import ./plan { Plan }
-import ./pour { Placement, Shelf }
+import ./pour { Piece, Placement, Shelf }
 import ./route
 import ./rows { Row }
+import ./shelf_rules
 
 // Part of a subject on one shelf of a face. Level 0 is the top shelf, and `start` and `end` are
 // centimetres from the left, as seen from the front.
@@ -46,6 +49,12 @@ pub data Layout {
   breaks: List<Break>,
 }
 
+fn index_bays(bays: [Bay]) -> Map<Face, Size> {
+  var turn_of = Map<Face, Size>()
+  for turn, bay in bays { turn_of[bay.face] = turn }
+  turn_of
+}
+
 fn index_rows(all_rows: [Row]) -> Map<Face, Size> {
   var row_of = Map<Face, Size>()
   for index, row in all_rows {
@@ -65,31 +74,68 @@ fn rows_by_subject(bays: [Bay], row_of: Map<Face, Size>, subject_count: Size) ->
   found.map(set => set.keys())
 }
 
-pub fn Layout.of(plan: Plan) -> Layout {
-  var bays = List<Bay>(), turn_of = Map<Face, Size>()
-  var shelves = List<Shelf>(), turn_and_level = List<(Size, Size)>()
-  for turn, face in route.faces_in_order(plan.floor) {
-    shelving = plan.floor.case_of(face).shelving
-    var capacity = 0
-    for level in 0..shelving.shelves {
-      shelf = Shelf { width: shelving.width, top: shelving.top_of(level) }
-      capacity += shelf.capacity(plan.settings)
-      shelves.push(shelf)
-      turn_and_level.push((turn, level))
-    }
+fn empty_bays(plan: Plan) -> List<Bay> {
+  claim shelf_rules.are_real_faces(result, plan)
+  claim every bay in result { bay.stretches.is_empty() }
 
+  var bays = List<Bay>()
+  for face in route.faces_in_order(plan.floor) {
+    shelving = plan.floor.case_of(face).shelving
+    capacity = shelving.shelves * shelf_at(shelving, 0).capacity(plan.settings)
     bays.push(Bay { face, shelving, capacity })
-    turn_of[face] = turn
   }
 
-  placements = pour.pour(shelves, plan.subjects, plan.settings)
+  bays
+}
+
+fn shelf_at(shelving: Shelving, level: Size) -> Shelf {
+  Shelf { width: shelving.width, top: shelving.top_of(level) }
+}
+
+// One shelf of the bay that has this turn on the path.
+data Place { turn: Size, level: Size }
+
+// The shelves in the order that they fill, and where each one is.
+data Line { shelves: List<Shelf> = [], places: List<Place> = [] }
+
+fn line_up(bays: [Bay]) -> Line {
+  claim is_true_to_bays(result, bays)
+
+  var line = Line {}
+  for turn, bay in bays {
+    for level in 0..bay.shelving.shelves {
+      line.shelves.push(shelf_at(bay.shelving, level))
+      line.places.push(Place { turn, level })
+    }
+  }
+
+  line
+}
+
+// Puts each piece that was poured in its bay.
+fn shelve(edit bays: List<Bay>, places: [Place], placements: [Placement]) {
+  proved require every bay in bays { bay.stretches.is_empty() }
+  claim are_same_faces(bays, old bays)
+  claim hold_only_pieces(bays, places, placements)
+
   for subject, placement in placements {
     for piece in placement.pieces {
-      (turn, level) = turn_and_level[piece.shelf]
+      Place { turn, level } = places[piece.shelf]
       bays[turn].stretches.push(Stretch { subject, level, start: piece.start, end: piece.end })
     }
   }
+}
 
+pub fn Layout.of(plan: Plan) -> Layout {
+  claim shelf_rules.are_real_faces(result.bays, plan)
+  claim shelf_rules.are_on_allowed_shelves(result.bays, plan)
+
+  var bays = empty_bays(plan)
+  line = line_up(bays)
+  placements = pour.pour(line.shelves, plan.subjects, plan.settings)
+  shelve(edit bays, line.places, placements)
+
+  turn_of = index_bays(bays)
   all_rows = rows.find(plan.floor, turn_of)
   row_of = index_rows(all_rows)
   rows_of_subject = rows_by_subject(bays, row_of, plan.subjects.size)
