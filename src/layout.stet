@@ -100,6 +100,7 @@ data Line { shelves: List<Shelf> = [], places: List<Place> = [] }
 
 fn line_up(bays: [Bay]) -> Line {
   claim is_true_to_bays(result, bays)
+  claim run_forward(result.places)
 
   var line = Line {}
   for turn, bay in bays {
@@ -112,16 +113,51 @@ fn line_up(bays: [Bay]) -> Line {
   line
 }
 
+fn add_stretch(edit bays: List<Bay>, turn: Size, stretch: Stretch) {
+  claim every subject: Int {
+    shelf_rules.shelved_length(bays, subject)
+      == shelf_rules.shelved_length(old bays, subject)
+        + if subject == stretch.subject { stretch.end - stretch.start } else { 0 }
+  }
+
+  bays[turn].stretches.push(stretch)
+}
+
 // Puts each piece that was poured in its bay.
 fn shelve(edit bays: List<Bay>, places: [Place], placements: [Placement]) {
   proved require every bay in bays { bay.stretches.is_empty() }
+  proved require run_forward(places) and pour.are_in_order(placements)
   claim are_same_faces(bays, old bays)
   claim hold_only_pieces(bays, places, placements)
+  claim every bay in bays { shelf_rules.is_in_reading_order(bay.stretches) }
+  claim every subject, placement in placements {
+    shelf_rules.shelved_length(bays, subject) == pour.length_of(placement.pieces)
+  }
 
   for subject, placement in placements {
-    for piece in placement.pieces {
+    invariant hold_pieces_before(bays, places, placements, subject, 0)
+    invariant every bay in bays { shelf_rules.is_in_reading_order(bay.stretches) }
+    invariant every other in 0..placements.size {
+      shelf_rules.shelved_length(bays, other)
+        == if other < subject { pour.length_of(placements[other].pieces) } else { 0 }
+    }
+
+    for at, piece in placement.pieces {
+      invariant hold_pieces_before(bays, places, placements, subject, at)
+      invariant every bay in bays { shelf_rules.is_in_reading_order(bay.stretches) }
+      invariant every other in 0..placements.size {
+        shelf_rules.shelved_length(bays, other)
+          == if other < subject {
+            pour.length_of(placements[other].pieces)
+          } else if other == subject {
+            pour.length_of(placement.pieces[..at])
+          } else {
+            0
+          }
+      }
+
       Place { turn, level } = places[piece.shelf]
-      bays[turn].stretches.push(Stretch { subject, level, start: piece.start, end: piece.end })
+      add_stretch(edit bays, turn, Stretch { subject, level, start: piece.start, end: piece.end })
     }
   }
 }
@@ -129,6 +165,13 @@ fn shelve(edit bays: List<Bay>, places: [Place], placements: [Placement]) {
 pub fn Layout.of(plan: Plan) -> Layout {
   claim shelf_rules.are_real_faces(result.bays, plan)
   claim shelf_rules.are_on_allowed_shelves(result.bays, plan)
+  claim shelf_rules.are_in_order(result.bays)
+
+  // Every centimetre is either on a case or reported as overflow.
+  claim result.placements.size == plan.subjects.size
+  claim every at, subject in plan.subjects {
+    shelf_rules.shelved_length(result.bays, at) + result.placements[at].overflow == subject.length
+  }
 
   var bays = empty_bays(plan)
   line = line_up(bays)

@@ -37,6 +37,20 @@ spec fn is_in_order(pieces: [Piece]) -> Bool {
   }
 }
 
+// Each subject runs forward, and comes after all of those that are listed before it.
+pub spec fn are_in_order(placements: [Placement]) -> Bool {
+  (every placement in placements { is_in_order(placement.pieces) })
+    and every later in 0..placements.size {
+      every earlier in 0..later {
+        every first in placements[earlier].pieces {
+          every second in placements[later].pieces { comes_before(first, second) }
+        }
+      }
+    }
+}
+
+pub spec fn length_of(pieces: [Piece]) -> Int { pieces.sum(piece => piece.end - piece.start) }
+
 spec fn leaves_room_to_grow(shelf: Shelf, filled: Int, settings: Settings) -> Bool {
   (shelf.width - filled) * 100 >= shelf.width * settings.growth_percent
 }
@@ -127,7 +141,7 @@ fn Shelf.suits(self, subject: Subject, settings: Settings) -> Bool {
 // A shelf is only passed over once a book has gone on a later one. So children's books that have no
 // low shelf left don't use up the high shelves for the subjects after them.
 fn pour_subject(shelves: [Shelf], subject: Subject, settings: Settings, from: Spot) -> Placement {
-  claim result.pieces.sum(piece => piece.end - piece.start) + result.overflow == subject.length
+  claim length_of(result.pieces) + result.overflow == subject.length
   claim is_in_order(result.pieces)
   claim every piece in result.pieces {
     is_allowed(piece, shelves, subject, settings)
@@ -145,7 +159,7 @@ fn pour_subject(shelves: [Shelf], subject: Subject, settings: Settings, from: Sp
   var pieces = List<Piece>(), left: Length = subject.length, reached = from
   for index in from.shelf..shelves.size {
     // Whatever isn't on a shelf yet is in `left`, which becomes the overflow.
-    invariant pieces.sum(piece => piece.end - piece.start) + left == subject.length
+    invariant length_of(pieces) + left == subject.length
     invariant is_in_order(pieces)
     invariant every piece in pieces { piece.shelf < index }
     invariant every passed in from.shelf..index {
@@ -180,19 +194,10 @@ pub fn pour(shelves: [Shelf], subjects: [Subject], settings: Settings) -> List<P
 
   // Every centimetre is either placed or reported as overflow.
   claim every at, placement in result {
-    placement.pieces.sum(piece => piece.end - piece.start) + placement.overflow
-      == subjects[at].length
+    length_of(placement.pieces) + placement.overflow == subjects[at].length
   }
 
-  // Each subject runs forward, and comes after all of those that are listed before it.
-  claim every placement in result { is_in_order(placement.pieces) }
-  claim every later in 0..result.size {
-    every earlier in 0..later {
-      every first in result[earlier].pieces {
-        every second in result[later].pieces { comes_before(first, second) }
-      }
-    }
-  }
+  claim are_in_order(result)
 
   // Every shelf keeps its room to grow, and children's books are never too high.
   claim every at, placement in result {

@@ -3,7 +3,7 @@
 // They do their own arithmetic, and call none of the code that they judge, so that a slip there
 // can't change them too.
 import ./floor { Shelving }
-import ./layout { Bay }
+import ./layout { Bay, Stretch }
 import ./plan { Plan }
 
 // Each bay is a face of a case on the floor, and has that case's shelves.
@@ -37,4 +37,37 @@ pub spec fn are_on_allowed_shelves(bays: [Bay], plan: Plan) -> Bool {
         and is_within_reach(stretch.subject, bay.shelving, stretch.level, plan)
     }
   }
+}
+
+// From the top shelf down, and along each shelf from the left, without overlapping.
+pub spec fn is_read_before(first: Stretch, second: Stretch) -> Bool {
+  first.level < second.level or (first.level == second.level and first.end <= second.start)
+}
+
+pub spec fn is_in_reading_order(stretches: [Stretch]) -> Bool {
+  every later in 0..stretches.size {
+    every earlier in 0..later {
+      is_read_before(stretches[earlier], stretches[later])
+        and stretches[earlier].subject <= stretches[later].subject
+    }
+  }
+}
+
+// A reader who follows the path never meets a subject after one that's listed later.
+pub spec fn are_in_order(bays: [Bay]) -> Bool {
+  (every bay in bays { is_in_reading_order(bay.stretches) }) and every later in 0..bays.size {
+    every earlier in 0..later {
+      every first in bays[earlier].stretches {
+        every second in bays[later].stretches { first.subject <= second.subject }
+      }
+    }
+  }
+}
+
+pub spec fn length_in(stretches: [Stretch], subject: Int) -> Int {
+  stretches.sum(stretch => if stretch.subject == subject { stretch.end - stretch.start } else { 0 })
+}
+
+pub spec fn shelved_length(bays: [Bay], subject: Int) -> Int {
+  bays.sum(bay => length_in(bay.stretches, subject))
 }

@@ -13,6 +13,18 @@ spec fn is_true_to_bays(line: Line, bays: [Bay]) -> Bool {
   }
 }
 
+spec fn is_before(place: Place, turn: Int, level: Int) -> Bool {
+  place.turn < turn or (place.turn == turn and place.level < level)
+}
+
+spec fn run_forward(places: [Place]) -> Bool {
+  every later in 0..places.size {
+    every earlier in 0..later {
+      is_before(places[earlier], places[later].turn, places[later].level)
+    }
+  }
+}
+
 // ## Pieces and stretches
 
 spec fn are_same_faces(bays: [Bay], others: [Bay]) -> Bool {
@@ -38,5 +50,23 @@ spec fn was_poured(stretch: Stretch, turn: Int, places: [Place], placements: [Pl
 spec fn hold_only_pieces(bays: [Bay], places: [Place], placements: [Placement]) -> Bool {
   every turn, bay in bays {
     every stretch in bay.stretches { was_poured(stretch, turn, places, placements) }
+  }
+}
+
+// The bays hold only pieces of earlier subjects, and the first `count` pieces of this one.
+spec fn hold_pieces_before(
+  bays: [Bay],
+  places: [Place],
+  placements: [Placement],
+  subject: Int,
+  count: Int,
+) -> Bool {
+  every turn, bay in bays {
+    every stretch in bay.stretches {
+      stretch.subject < placements.size and any at, piece in placements[stretch.subject].pieces {
+        is_same_span(piece, places, turn, stretch)
+          and (stretch.subject < subject or (stretch.subject == subject and at < count))
+      }
+    }
   }
 }
