@@ -101,6 +101,7 @@ data Line { shelves: List<Shelf> = [], places: List<Place> = [] }
 fn line_up(bays: [Bay]) -> Line {
   claim is_true_to_bays(result, bays)
   claim run_forward(result.places)
+  claim has_every_shelf(result.places, bays)
 
   var line = Line {}
   for turn, bay in bays {
@@ -129,6 +130,7 @@ fn shelve(edit bays: List<Bay>, places: [Place], placements: [Placement]) {
   proved require run_forward(places) and pour.are_in_order(placements)
   claim are_same_faces(bays, old bays)
   claim hold_only_pieces(bays, places, placements)
+  claim hold_every_piece(bays, places, placements)
   claim every bay in bays { shelf_rules.is_in_reading_order(bay.stretches) }
   claim every subject, placement in placements {
     shelf_rules.shelved_length(bays, subject) == pour.length_of(placement.pieces)
@@ -166,6 +168,10 @@ pub fn Layout.of(plan: Plan) -> Layout {
   claim shelf_rules.are_real_faces(result.bays, plan)
   claim shelf_rules.are_on_allowed_shelves(result.bays, plan)
   claim shelf_rules.are_in_order(result.bays)
+  claim shelf_rules.are_packed_left(result.bays)
+  claim every at, placement in result.placements {
+    shelf_rules.wastes_no_shelf(at, placement.overflow, result.bays, plan)
+  }
 
   // Every centimetre is either on a case or reported as overflow.
   claim result.placements.size == plan.subjects.size
@@ -177,6 +183,8 @@ pub fn Layout.of(plan: Plan) -> Layout {
   line = line_up(bays)
   placements = pour.pour(line.shelves, plan.subjects, plan.settings)
   shelve(edit bays, line.places, placements)
+  proof no_gap_is_left(bays, line.places, placements)
+  proof no_shelf_is_wasted(bays, line, placements, plan)
 
   turn_of = index_bays(bays)
   all_rows = rows.find(plan.floor, turn_of)

@@ -76,7 +76,7 @@ spec fn stops_at_last_book(placement: Placement, from: Spot) -> Bool {
 }
 
 // One more centimetre of the subject wouldn't fit on this shelf, which is at or after the spot.
-spec fn is_used_up(
+pub spec fn is_used_up(
   shelves: [Shelf],
   index: Int,
   spot: Spot,
@@ -106,7 +106,7 @@ spec fn is_packed_left(pieces: [Piece], from: Spot) -> Bool {
 }
 
 // One of the pieces leaves nothing of this shelf but its room to grow.
-spec fn fills(pieces: [Piece], shelves: [Shelf], index: Int, settings: Settings) -> Bool {
+pub spec fn fills(pieces: [Piece], shelves: [Shelf], index: Int, settings: Settings) -> Bool {
   0 <= index < shelves.size and any piece in pieces {
     piece.shelf == index and not leaves_room_to_grow(shelves[index], piece.end + 1, settings)
   }
@@ -184,8 +184,30 @@ fn pour_subject(shelves: [Shelf], subject: Subject, settings: Settings, from: Sp
 const first_spot = Spot { shelf: 0, offset: 0 }
 
 // Where the subject at this position carries on from.
-spec fn start_of(placements: [Placement], at: Int) -> Spot {
+pub spec fn start_of(placements: [Placement], at: Int) -> Spot {
   if 0 < at <= placements.size { placements[at - 1].reached } else { first_spot }
+}
+
+// Each subject carries on from the last book that was shelved, and leaves no gap on a shelf.
+pub spec fn follow_on(placements: [Placement]) -> Bool {
+  every at, placement in placements {
+    is_packed_left(placement.pieces, start_of(placements, at))
+      and stops_at_last_book(placement, start_of(placements, at))
+  }
+}
+
+// No subject goes past a shelf that could take more of it, or overflows while one is left.
+pub spec fn waste_nothing(
+  placements: [Placement],
+  shelves: [Shelf],
+  subjects: [Subject],
+  settings: Settings,
+) -> Bool {
+  placements.size == subjects.size and every at, placement in placements {
+    skips_nothing(placement, start_of(placements, at), shelves, subjects[at], settings)
+      and (placement.overflow == 0
+        or has_no_room_after(placement.reached, shelves, subjects[at], settings))
+  }
 }
 
 // Returns one placement for each subject.
@@ -204,18 +226,8 @@ pub fn pour(shelves: [Shelf], subjects: [Subject], settings: Settings) -> List<P
     every piece in placement.pieces { is_allowed(piece, shelves, subjects[at], settings) }
   }
 
-  // No subject leaves a gap, or goes past a shelf that could take more of it.
-  claim every at, placement in result { is_packed_left(placement.pieces, start_of(result, at)) }
-  claim every at, placement in result {
-    skips_nothing(placement, start_of(result, at), shelves, subjects[at], settings)
-  }
-
-  // A subject only overflows when nothing after the last book that was shelved could take it.
-  claim every at, placement in result { stops_at_last_book(placement, start_of(result, at)) }
-
-  claim every at, placement in result {
-    placement.overflow == 0 or has_no_room_after(placement.reached, shelves, subjects[at], settings)
-  }
+  claim follow_on(result)
+  claim waste_nothing(result, shelves, subjects, settings)
 
   var placements = List<Placement>(), reached = first_spot
   for subject in subjects {

@@ -71,3 +71,52 @@ pub spec fn length_in(stretches: [Stretch], subject: Int) -> Int {
 pub spec fn shelved_length(bays: [Bay], subject: Int) -> Int {
   bays.sum(bay => length_in(bay.stretches, subject))
 }
+
+// Books start at the left end of their shelf, or right after other books on it.
+pub spec fn are_packed_left(bays: [Bay]) -> Bool {
+  every bay in bays {
+    every stretch in bay.stretches {
+      stretch.start == 0 or any other in bay.stretches {
+        other.level == stretch.level and other.end == stretch.start
+      }
+    }
+  }
+}
+
+// The subject has books further along the path than this shelf.
+pub spec fn goes_past(bays: [Bay], subject: Int, turn: Int, level: Int) -> Bool {
+  any other, bay in bays {
+    any stretch in bay.stretches {
+      stretch.subject == subject and (other > turn or (other == turn and stretch.level > level))
+    }
+  }
+}
+
+// This subject, or one before it, has left nothing of the shelf but its room to grow.
+pub spec fn is_filled_by(subject: Int, bay: Bay, level: Int, plan: Plan) -> Bool {
+  any stretch in bay.stretches {
+    stretch.subject <= subject
+      and stretch.level == level
+      and not keeps_room_to_grow(bay.shelving, stretch.end + 1, plan)
+  }
+}
+
+// Another centimetre of the subject can't go on this shelf. It would be too high, or wouldn't fit,
+// or would come before books of an earlier subject.
+pub spec fn is_closed_to(subject: Int, bays: [Bay], turn: Int, level: Int, plan: Plan) -> Bool {
+  bay = bays.get(turn) else return false
+  not is_within_reach(subject, bay.shelving, level, plan)
+    or is_filled_by(subject, bay, level, plan)
+    or any earlier in 0..subject { goes_past(bays, earlier, turn, level) }
+}
+
+// A subject only goes past a shelf that's closed to it, and only overflows if all of them are.
+pub spec fn wastes_no_shelf(subject: Int, overflow: Int, bays: [Bay], plan: Plan) -> Bool {
+  every turn, bay in bays {
+    every level in 0..bay.shelving.shelves {
+      if overflow > 0 or goes_past(bays, subject, turn, level) {
+        is_closed_to(subject, bays, turn, level, plan)
+      }
+    }
+  }
+}
