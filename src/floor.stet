@@ -29,18 +29,55 @@ pub fn Shelving.top_of(self, level: Size) -> Int {
 pub data Case { facing: Direction, is_double_sided: Bool, shelving: Shelving = Shelving {} }
 
 pub fn Case.has_face(self, direction: Direction) -> Bool {
+  spec is_behind = direction.dx == -@facing.dx and direction.dy == -@facing.dy
+  claim result == (direction == @facing or (@is_double_sided and is_behind))
+
   direction == @facing or (@is_double_sided and direction == @facing.opposite())
 }
 
 // One side of a case that has shelves, and the direction in which it looks.
 pub data Face { square: Square, direction: Direction }
 
+// A reader on this square is right in front of the face. North is toward smaller y.
+pub spec fn Face.looks_onto(self, square: Square) -> Bool {
+  match @direction {
+    :north => square.x == @square.x and square.y == @square.y - 1
+    :east => square.x == @square.x + 1 and square.y == @square.y
+    :south => square.x == @square.x and square.y == @square.y + 1
+    :west => square.x == @square.x - 1 and square.y == @square.y
+  }
+}
+
+// That reader has the other face just to the right of this one. To see a face that looks south they
+// look north, so east is on their right.
+pub spec fn Face.is_left_of(self, other: Face) -> Bool {
+  other.direction == @direction and match @direction {
+    :north => other.square.x == @square.x - 1 and other.square.y == @square.y
+    :east => other.square.x == @square.x and other.square.y == @square.y - 1
+    :south => other.square.x == @square.x + 1 and other.square.y == @square.y
+    :west => other.square.x == @square.x and other.square.y == @square.y + 1
+  }
+}
+
 // Where a reader stands to look at this face.
-pub fn Face.front(self) -> Square { @square.step(@direction) }
+pub fn Face.front(self) -> Square {
+  claim @looks_onto(result)
+
+  @square.step(@direction)
+}
 
 // Where the next faces of its row would be, for that reader.
-pub fn Face.on_left(self) -> Face { Face { ..self, square: @square.step(@direction.right()) } }
-pub fn Face.on_right(self) -> Face { Face { ..self, square: @square.step(@direction.left()) } }
+pub fn Face.on_left(self) -> Face {
+  claim result.is_left_of(self)
+
+  Face { ..self, square: @square.step(@direction.right()) }
+}
+
+pub fn Face.on_right(self) -> Face {
+  claim @is_left_of(result)
+
+  Face { ..self, square: @square.step(@direction.left()) }
+}
 
 // The path may visit a square several times, and may skip from one square to a distant one.
 pub type Floor {

@@ -75,6 +75,7 @@ fn rows_by_subject(bays: [Bay], row_of: Map<Face, Size>, subject_count: Size) ->
 }
 
 fn empty_bays(plan: Plan) -> List<Bay> {
+  claim result.map(bay => bay.face) == route.faces_in_order(plan.floor)
   claim shelf_rules.are_real_faces(result, plan)
   claim every bay in result { bay.stretches.is_empty() }
 
@@ -129,6 +130,7 @@ fn shelve(edit bays: List<Bay>, places: [Place], placements: [Placement]) {
   proved require every bay in bays { bay.stretches.is_empty() }
   proved require run_forward(places) and pour.are_in_order(placements)
   claim are_same_faces(bays, old bays)
+  claim bays.map(bay => bay.face) == (old bays).map(bay => bay.face)
   claim hold_only_pieces(bays, places, placements)
   claim hold_every_piece(bays, places, placements)
   claim every bay in bays { shelf_rules.is_in_reading_order(bay.stretches) }
@@ -165,7 +167,9 @@ fn shelve(edit bays: List<Bay>, places: [Place], placements: [Placement]) {
 }
 
 pub fn Layout.of(plan: Plan) -> Layout {
+  claim result.bays.map(bay => bay.face) == route.faces_in_order(plan.floor)
   claim shelf_rules.are_real_faces(result.bays, plan)
+
   claim shelf_rules.are_on_allowed_shelves(result.bays, plan)
   claim shelf_rules.are_in_order(result.bays)
   claim shelf_rules.are_packed_left(result.bays)
