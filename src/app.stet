@@ -17,7 +17,6 @@ pub type Mode = arranging | drawing | carrying(from: Square)
 
 pub type App {
   pub readonly plan: Plan,
-  // This is always the layout of `plan`, since only `set_plan` changes either.
   pub readonly layout: Layout,
   pub page: Page = :floor,
   pub readonly cursor: Square = Square { x: 0, y: 0 },
@@ -40,6 +39,8 @@ pub type App {
   // A new case is like the last one that was placed or changed, so a row is quick to build.
   last_case: Case = Case { facing: :south, is_double_sided: false },
 }
+  // The screen and the signs never show the layout of an earlier plan.
+  claim identical(@layout, Layout.of(@plan))
 
 pub fn App.new(take plan: Plan) -> App { App { layout: Layout.of(plan), plan } }
 

@@ -49,7 +49,15 @@ pub data Layout {
   breaks: List<Break>,
 }
 
+// Looking up a face gives its own bay, and finds one whenever there is one.
+spec fn finds_each_bay(turn_of: Map<Face, Size>, bays: [Bay]) -> Bool {
+  (every bay in bays { turn_of.has(bay.face) })
+    and every face, turn in turn_of { turn < bays.size and bays[turn].face == face }
+}
+
 fn index_bays(bays: [Bay]) -> Map<Face, Size> {
+  claim finds_each_bay(result, bays)
+
   var turn_of = Map<Face, Size>()
   for turn, bay in bays { turn_of[bay.face] = turn }
   turn_of
@@ -169,6 +177,7 @@ fn shelve(edit bays: List<Bay>, places: [Place], placements: [Placement]) {
 pub fn Layout.of(plan: Plan) -> Layout {
   claim result.bays.map(bay => bay.face) == route.faces_in_order(plan.floor)
   claim shelf_rules.are_real_faces(result.bays, plan)
+  claim finds_each_bay(result.turn_of, result.bays)
 
   claim shelf_rules.are_on_allowed_shelves(result.bays, plan)
   claim shelf_rules.are_in_order(result.bays)
@@ -181,6 +190,10 @@ pub fn Layout.of(plan: Plan) -> Layout {
   claim result.placements.size == plan.subjects.size
   claim every at, subject in plan.subjects {
     shelf_rules.shelved_length(result.bays, at) + result.placements[at].overflow == subject.length
+  }
+
+  claim every at, placement in result.placements {
+    pour.length_of(placement.pieces) == shelf_rules.shelved_length(result.bays, at)
   }
 
   var bays = empty_bays(plan)
@@ -220,6 +233,13 @@ pub fn Layout.overflow(self) -> Int { @placements.sum(placement => placement.ove
 
 pub fn Layout.shelved(self) -> Int {
   @placements.sum(placement => placement.pieces.sum(piece => piece.length()))
+}
+
+// The two totals that the screen and the printout give make up the whole collection.
+pub proof fn totals_add_up(plan: Plan) {
+  claim if Layout.of(plan) returns layout {
+    layout.shelved() + layout.overflow() == plan.subjects.sum(subject => subject.length)
+  }
 }
 
 pub fn Layout.capacity(self) -> Int { @bays.sum(bay => bay.capacity) }
