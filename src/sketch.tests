@@ -1,4 +1,5 @@
 // Builds floors for tests from little pictures.
+import random
 import ./collection { Length, Subject, SubjectName }
 import ./floor { Case, Floor, Shelving }
 import ./grid { Direction, Room, RoomSide, Square }
@@ -87,4 +88,59 @@ pub fn Scatter.plan(self) -> Plan {
 
   settings = Settings { growth_percent: @growth_percent, childrens_height: @childrens_height }
   Plan { floor: @floor(), subjects, settings }
+}
+
+// A Scatter seldom has two cases side by side, or a path that passes them. This has rows of small
+// cases, a path that goes along them either way and wanders, and about enough books to fill them.
+pub fn furnished(seed: u64) -> Plan {
+  var rng = random.new(seed), floor = Floor.new(Room { width: 6, depth: 5 })
+  for _ in 0..2 + rng.below(4) { add_row(edit floor, edit rng) }
+  for _ in 0..2 + rng.below(6) { add_stroke(edit floor, edit rng) }
+
+  var subjects = List<Subject>()
+  for at in 0..1 + rng.below(6) {
+    length = Length(rng.below([1, 20, 150, 400][rng.below(4)]))
+    subjects.push(Subject { name: "Subject {at}", length, is_childrens: rng.below(3) == 0 })
+  }
+
+  settings = Settings {
+    growth_percent: rng.below(50),
+    childrens_height: 10 * rng.below(15),
+    longest_walk: 1 + rng.below(5),
+  }
+
+  Plan { floor, subjects, settings }
+}
+
+fn any_direction(edit rng: random.Rng) -> Direction { Direction.all[rng.below(4)] }
+
+fn add_row(edit floor: Floor, edit rng: random.Rng) {
+  facing = any_direction(edit rng)
+  var at = square_of(rng.below(30))
+  for _ in 0..1 + rng.below(5) {
+    shelving = Shelving {
+      width: 10 + rng.below(20),
+      shelves: 1 + rng.below(3),
+      spacing: 10 * (1 + rng.below(6)),
+    }
+
+    if floor.room.has(at) {
+      floor.place(at, Case { facing, is_double_sided: rng.below(3) > 0, shelving })
+    }
+
+    at = at.step(facing.left())
+  }
+}
+
+// It starts in front of a face, and mostly keeps straight on.
+fn add_stroke(edit floor: Floor, edit rng: random.Rng) {
+  faces = floor.faces()
+  face = faces[rng.below(faces.size)]
+  var at = face.front(), heading = face.direction.turned(if rng.below(2) == 0 { 1 } else { 3 })
+  if not floor.extend_path(at) { return }
+  for _ in 0..rng.below(10) {
+    has_moved = floor.extend_path(at.step(heading))
+    if has_moved { at = at.step(heading) }
+    if not has_moved or rng.below(5) == 0 { heading = any_direction(edit rng) }
+  }
 }
