@@ -3,7 +3,7 @@ import ./grid { Direction, Square }
 import ./layout { Layout }
 import ./librarian { Librarian, answers }
 import ./plan { Plan }
-import ./sketch { Scatter, plan_of, sketch, walk }
+import ./sketch { Scatter, furnished, plan_of, sketch, walk }
 
 fn walked(rows: [Str], x: Int, y: Int, moves: Str, length: Length = 100_000) -> Plan {
   var floor = sketch(rows)
@@ -74,25 +74,94 @@ fn plain_distance(floor: Floor, from: Square, to: Square) -> Int? {
   none
 }
 
-test "every long walk between two faces with books is marked, and no short one is a leap" (
-  scatter: Scatter,
-) {
-  var plan = scatter.plan()
-  plan.subjects.push(Subject { name: "The rest", length: 5000 })
-  plan.settings.longest_walk = 2
-  layout = Layout.of(plan)
+fn plain_breaks(plan: Plan, layout: Layout) -> List<Break> {
   faces = layout.bays.filter(bay => bay.filled() > 0).map(bay => bay.face)
   var expected = List<Break>()
   for at in 1..faces.size {
     (from, to) = (faces[at - 1], faces[at])
-    if plain_distance(plan.floor, from.front(), to.front()) is some(metres) {
-      if metres > 2 { expected.push(Break { from, to, kind: :leap(metres) }) }
+    kind: BreakKind = match plain_distance(plan.floor, from.front(), to.front()) {
+      none => :cut_off
+      some(metres) if metres > plan.settings.longest_walk => :leap(metres)
+      _ if faces.find(to.on_right()) is some(turn) and at - turn is 1 | 2 => :backwards
+      _ => continue
+    }
+
+    expected.push(Break { from, to, kind })
+  }
+
+  expected
+}
+
+test "every long walk and every step backwards is a break, and nothing else is" (
+  scatter: Scatter,
+  seed: u64,
+) {
+  var scattered = scatter.plan()
+  scattered.subjects.push(Subject { name: "The rest", length: 5000 })
+  scattered.settings.longest_walk = 2
+  for plan in [scattered, furnished(seed)] {
+    layout = Layout.of(plan)
+    expect layout.breaks == plain_breaks(plan, layout)
+  }
+}
+
+// Otherwise the generated tests could pass without having met one.
+test "furnished floors often have each kind of break" {
+  found = List.filled_by(100, seed => kinds(furnished(u64(seed))))
+  expect found.count(of_floor => of_floor.any(kind => kind is :leap(_))) >= 10
+  expect found.count(of_floor => of_floor.has(:backwards)) >= 10
+  expect found.count(of_floor => of_floor.has(:cut_off)) >= 5
+}
+
+test "a right-hand neighbour that was filled three faces ago doesn't make a row run backwards" {
+  var plan = walked(["vvvv", "...."], 1, 1, "ee")
+  walk(edit plan.floor, 0, 1, "")
+  expect kinds(plan) == []
+  plan.floor.remove(Square { x: 3, y: 0 })
+  expect kinds(plan) == [:backwards]
+}
+
+test "n says when there's no way to walk, and which subject begins there" {
+  var plan = walked([".", "=", "."], 0, 2, "", length: 432)
+  walk(edit plan.floor, 0, 0, "")
+  plan.subjects.push(Subject { name: "Law", length: 1 })
+  var librarian = Librarian.new(plan)
+  librarian.press("n")
+  expect librarian.screen.contains("1 of 1: No way to walk from row 1 to row 2, where Law begins.")
+}
+
+test "the map marks both ends of every leap and each step backwards, and nothing else" (seed: u64) {
+  librarian = Librarian.new(furnished(seed))
+  var marks = Map<Face, Text>()
+  for found in librarian.app.layout.breaks {
+    if found.kind is :backwards {
+      _ = marks.get_or_insert(found.to, "?")
     } else {
-      expected.push(Break { from, to, kind: :cut_off })
+      marks[found.from] = "!"
+      marks[found.to] = "!"
     }
   }
 
-  expect layout.breaks.filter(found => found.kind != :backwards) == expected
+  room = librarian.app.plan.floor.room
+  for y in 0..room.depth {
+    for x in 0..room.width {
+      tile = librarian.tiles(x, y).join("")
+      for sought in ["!", "?"] {
+        expect tile.count(sought)
+          == marks.count((face, mark) => mark == sought and face.front() == Square { x, y })
+      }
+    }
+  }
+}
+
+test "n visits every break in turn, and starts again" (seed: u64) {
+  var librarian = Librarian.new(furnished(seed))
+  all = copy librarian.app.layout.breaks
+  for at, found in all + all.first_items(1) {
+    librarian.press("n")
+    expect librarian.app.cursor == found.from.front()
+    expect librarian.screen.contains("{at % all.size + 1} of {all.size}: ")
+  }
 }
 
 test "a row that runs backwards is marked, and doesn't hide a face that's missed" {
