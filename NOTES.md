@@ -24,7 +24,8 @@
 - A leap is a walk of more than 4 m, unless that's changed, between the fronts of two consecutive faces that hold books. Having no way to walk between them counts as one.
 - A row runs backwards where a face's right-hand neighbour was one of the last two faces to be filled.
 - Rows are numbered in the order that the path reaches them, so the numbers can change with the path. The map leaves out the numbers of rows that are off the path, and those above 99.
-- Each row has one sign, for its left end, even if it has no books.
+- Each row has one sign, for its left end, even if it has no books. It counts cases from that end.
+- "From row" and "continues in row" name the rows of the subject's books just before and just after. A subject that leaves a row and comes back has a line for each part, in shelf order.
 - A case that's put on the path leaves a gap in the path. A new case copies the last one that was placed or changed.
 - The room can't shrink past a case or the path.
 - A room is at most 100 m each way. A case has 1 to 12 shelves, 10 to 100 cm wide and 10 to 100 cm apart. Room to grow is at most 90%, and a subject at most 1,000 km.

@@ -1,30 +1,60 @@
 // The sign for the end of each row.
 import extra/tui { Run }
 import ./collection { metres }
-import ./layout { Layout }
+import ./layout { Bay, Layout }
 import ./plan { Plan }
 import ./rows { Row }
 
-// Returns each subject in the row, in order, with the cases that it's in, counted from the left.
-fn contents(row: Row, layout: Layout) -> List<(Size, List<Size>)> {
-  var cases_of = Map<Size, List<Size>>()
-  for position, face in row.faces {
-    bay = layout.bay(face) else continue
-    for stretch in bay.stretches {
-      cases_of.get_or_insert(stretch.subject, []).push_unique(position)
+// As much of a subject as can be followed without leaving the row. Its cases are counted from the
+// left. The rows are where the subject's books are just before it and just after it.
+data Section { subject: Size, cases: List<Size>, from_row: Int?, to_row: Int? }
+
+// Returns the number of the bay's row, if there is a bay and it holds some of the subject.
+fn row_holding(subject: Size, bay: read Bay?, layout: Layout) -> Int? {
+  found = try bay
+  if found.stretches.any(stretch => stretch.subject == subject) {
+    layout.row_number(found.face)
+  } else {
+    none
+  }
+}
+
+// Returns the sections in the order of their books. A subject has several if it leaves the row and
+// comes back.
+fn sections_of(row: Row, layout: Layout) -> List<Section> {
+  var turns = List<(Size, Size)>()
+  for case, face in row.faces {
+    if layout.turn_of.get(face) is some(turn) { turns.push((turn, case)) }
+  }
+
+  this_row = layout.row_number(row.faces[0])
+  var sections = List<Section>()
+  for (turn, case) in turns.sorted() {
+    subjects = Set.of(layout.bays[turn].stretches.map(stretch => stretch.subject))
+    for subject in subjects {
+      before = layout.bays[..turn].last_where(bay => not bay.stretches.is_empty())
+      after = layout.bays[turn + 1..].first_where(bay => not bay.stretches.is_empty())
+      from_row = row_holding(subject, before, layout)
+      to_row = row_holding(subject, after, layout)
+      if from_row == this_row {
+        edit section = sections[sections.size - 1]
+        section.cases.push(case)
+        section.to_row = to_row
+      } else {
+        sections.push(Section { subject, cases: [case], from_row, to_row })
+      }
     }
   }
 
-  cases_of.map((subject, cases) => (subject, cases)).sorted_by(entry => entry.0)
+  sections
 }
 
 // Tells a browser which cases to look in, and where the rest of the subject is.
-fn directions(cases: [Size], row: Size, rows_of_subject: [Size]) -> Text {
-  noun = if cases.size == 1 { "case" } else { "cases" }
-  var text = "{noun} {rows.numbers(cases)}"
-  at = rows_of_subject.find(row) else panic("the subject is in this row")
-  if rows_of_subject.get(at - 1) is some(previous) { text.add(", from row {previous + 1}") }
-  if rows_of_subject.get(at + 1) is some(next) { text.add(", continues in row {next + 1}") }
+fn Section.directions(self) -> Text {
+  noun = if @cases.size == 1 { "case" } else { "cases" }
+  var text = "{noun} {rows.numbers(@cases)}"
+  if @from_row is some(row) { text.add(", from row {row}") }
+  if @to_row is some(row) { text.add(", continues in row {row}") }
   text
 }
 
@@ -49,11 +79,11 @@ pub fn sign(index: Size, plan: Plan, layout: Layout) -> List<Text> {
   ]
   lines.append(boxed("ROW {index + 1}"))
   lines.push("├{rule}┤")
-  subjects = contents(row, layout)
-  if subjects.is_empty() { lines.append(boxed("No books in this row")) }
-  for (subject, cases) in subjects {
-    lines.append(boxed(plan.subjects[subject].name))
-    lines.append(boxed(directions(cases, index, layout.rows_of_subject[subject]), indent: 4))
+  sections = sections_of(row, layout)
+  if sections.is_empty() { lines.append(boxed("No books in this row")) }
+  for of_subject in sections.chunks_by(section => section.subject) {
+    lines.append(boxed(plan.subjects[of_subject[0].subject].name))
+    for section in of_subject { lines.append(boxed(section.directions(), indent: 4)) }
   }
 
   lines.push("└{rule}┘")

@@ -1,6 +1,7 @@
 import ./example
+import ./floor { Face }
 import ./librarian { Librarian, after }
-import ./sketch { Scatter, plan_of, sketch, walk }
+import ./sketch { Scatter, furnished, plan_of, sketch, walk }
 
 fn sign_of(index: Size, plan: Plan) -> List<Text> { sign(index, plan, Layout.of(plan)) }
 
@@ -56,6 +57,89 @@ test "a sign lists just the subjects that are on its row, in order" (scatter: Sc
 
     expect words_on(sign(index, plan, layout)).filter(line => line.starts_with("Subject"))
       == expected
+  }
+}
+
+test "a subject that leaves a row and comes back has directions for each part" {
+  var floor = sketch(["vvv.v", ".....", ".^..."])
+  walk(edit floor, 0, 1, "eeee")
+  plan = plan_of(floor, [("Art", 5 * 432)])
+  expect words_on(sign_of(1, plan)) == ["Art", "case 1, from row 1, continues in row 1"]
+  expect words_on(sign_of(2, plan)) == ["Art", "case 1, from row 1"]
+  expect words_on(sign_of(0, plan))
+    == ["Art", "cases 1-2, continues in row 2", "case 3, from row 2, continues in row 3"]
+}
+
+// Rows and cases are counted from 1, as on a sign.
+data Stop { row: Int, cases: List<Int> }
+
+// Counts the cases back to the row's left end.
+fn case_number(face: Face, plan: Plan) -> Int {
+  if plan.floor.has_face(face.on_left()) { case_number(face.on_left(), plan) + 1 } else { 1 }
+}
+
+// Follows one subject's books from the first to the last, as a browser would.
+fn browse(subject: Size, plan: Plan, layout: Layout) -> List<Stop> {
+  var stops = List<Stop>()
+  for bay in layout.bays {
+    if not bay.stretches.any(stretch => stretch.subject == subject) { continue }
+    row = (layout.rows.find_where(other => other.faces.has(bay.face)) else panic("it has no row"))
+      + 1
+    if stops.last()?.row != row { stops.push(Stop { row, cases: [] }) }
+    stops[stops.size - 1].cases.push(case_number(bay.face, plan))
+  }
+
+  stops
+}
+
+fn plain_numbers(cases: [Int]) -> Text {
+  var text = ""
+  for number in cases.sorted() {
+    if not cases.has(number - 1) {
+      text.add(", {number}")
+    } else if not cases.has(number + 1) {
+      text.add("-{number}")
+    }
+  }
+
+  text.trim_prefix(", ")
+}
+
+fn plain_words(row: Int, plan: Plan, layout: Layout) -> List<Text> {
+  var words = List<Text>()
+  for index, subject in plan.subjects {
+    stops = browse(index, plan, layout)
+    for at, stop in stops {
+      if stop.row != row { continue }
+      var line = "{if stop.cases.size > 1 { "cases" } else { "case" }} {plain_numbers(stop.cases)}"
+      if at > 0 { line.add(", from row {stops[at - 1].row}") }
+      if at + 1 < stops.size { line.add(", continues in row {stops[at + 1].row}") }
+      words.push_unique(subject.name)
+      words.push(line)
+    }
+  }
+
+  if words.is_empty() { ["No books in this row"] } else { words }
+}
+
+test "a sign gives the cases and the rows that a browser of each subject finds" (
+  scatter: Scatter,
+  seed: u64,
+) {
+  for plan in [scatter.plan(), furnished(seed)] {
+    layout = Layout.of(plan)
+    for index, row in layout.rows {
+      lines = sign(index, plan, layout)
+      left_end =
+        row.faces.first_where(face => case_number(face, plan) == 1) else panic("it has no end")
+      expect lines[0].ends_with(
+        "at {left_end.square.label()}, of the row that faces {left_end.direction.name}:"
+      )
+      expect lines[2].contains(" ROW {index + 1} ")
+
+      // Joining the lines undoes any wrapping.
+      expect words_on(lines).join(" ") == plain_words(index + 1, plan, layout).join(" ")
+    }
   }
 }
 
