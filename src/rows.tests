@@ -1,5 +1,5 @@
 import ./layout { Layout }
-import ./sketch { Scatter, plan_of, sketch, walk }
+import ./sketch { Scatter, furnished, plan_of, sketch, walk }
 
 fn described(floor: Floor) -> List<Text> {
   Layout.of(plan_of(floor, [])).rows.map(row => {
@@ -27,6 +27,32 @@ test "every face is in exactly one row" (scatter: Scatter) {
   faces = find(floor, Map()).flat_map(row => row.faces)
   expect faces.all(face => floor.has_face(face)) and Set.of(faces).size == faces.size
   expect faces.size == floor.cases.values().sum(case => if case.is_double_sided { 2 } else { 1 })
+}
+
+test "rows are whole, run from left to right, and are numbered as the path reaches them" (
+  seed: u64,
+) {
+  plan = furnished(seed)
+  layout = Layout.of(plan)
+  for face in plan.floor.faces() {
+    faces = layout.rows[layout.row_number(face) - 1].faces
+    at = faces.find(face) else panic("it isn't in its row")
+    expect faces.get(at + 1)
+      == if plan.floor.has_face(face.on_right()) { face.on_right() } else { none }
+  }
+
+  reached = Set.of(layout.bays.map(bay => layout.row_number(bay.face))).keys()
+  expect reached == List.filled_by(reached.size, at => at + 1)
+}
+
+test "a subject's rows are just those that hold some of it" (seed: u64) {
+  plan = furnished(seed)
+  layout = Layout.of(plan)
+  for subject in 0..plan.subjects.size {
+    bays = layout.bays.filter(bay => bay.stretches.any(stretch => stretch.subject == subject))
+    expected = Set.of(bays.map(bay => layout.row_number(bay.face))).keys()
+    expect layout.rows_of_subject[subject].map(row => row + 1) == expected
+  }
 }
 
 expect numbers([4, 0, 2, 1]) == "1-3, 5" and numbers([]) == ""

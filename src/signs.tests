@@ -157,3 +157,23 @@ test "the printout has every sign, and then the overflow" {
   expect text.count("ROW ") == 7
   expect text.ends_with("┘\n\nShelved: 168.48 m\nOverflow: 1.22 m\n  Junior facts: 1.22 m\n")
 }
+
+test "the printout has a sign for each row, and lists all that isn't on a case" (seed: u64) {
+  plan = furnished(seed)
+  layout = Layout.of(plan)
+  stretches = layout.bays.flat_map(bay => bay.stretches)
+  var shelved = 0, missing = 0, listed = ""
+  for at, subject in plan.subjects {
+    found =
+      stretches.filter(stretch => stretch.subject == at).sum(stretch => stretch.end - stretch.start)
+    shelved += found
+    missing += subject.length - found
+    if found < subject.length {
+      listed.add("  {subject.name}: {metres(subject.length - found)} m\n")
+    }
+  }
+
+  text = printout(plan, layout)
+  expect text.ends_with("Shelved: {metres(shelved)} m\nOverflow: {metres(missing)} m\n{listed}")
+  expect text.count("│ ROW ") == plan.floor.faces().count(face => case_number(face, plan) == 1)
+}
