@@ -1,6 +1,7 @@
 // These tests run the real main on a fake terminal. Time is simulated, so waiting takes no time.
 import sockets { FakeSignals }
 import system { FakeDisk, FakeEnv, FakeLog, FakeStdin, FakeStdout }
+import tasks
 import unix { FakeTerminal }
 import ./plan { Plan }
 
@@ -68,6 +69,54 @@ test "a plan that can't be saved is reported at once, and printed at the end" {
   Stdin.after(3s, "q")
   expect main() == 1 and Stdout.out.contains("Not saved")
   expect Stdout.out.contains(`"is_double_sided":false`)
+}
+
+// Runs the program, and returns its exit code. `act` happens while it's running.
+fn main_with(delay: Duration, act: concurrent fn()) -> u8 {
+  (exit_code, _) = tasks.all(
+    () => main(),
+    () => {
+      _ = tasks.sleep(delay)
+      act()
+    },
+  )
+
+  exit_code
+}
+
+test "a change is saved in about half a second, even while the keys keep coming" {
+  run_as_written()
+  for at in 0..10 { Stdin.after(1s + 100ms * at, "sl") }
+  Stdin.after(3s, "q")
+  expect main_with(1600ms, () => { expect Fs.files.has("plan.json") }) == 0
+}
+
+test "a save that failed is tried again without being asked" {
+  run_as_written()
+  Fs.free_bytes = 0
+  Stdin.after(1s, "s")
+  Stdin.after(5s, "q")
+  exit_code = main_with(3s, () => {
+    expect Stdout.out.contains("Not saved")
+    Fs.free_bytes = 1_000_000
+    _ = tasks.sleep(600ms)
+    expect Fs.files.has("plan.json")
+  })
+
+  expect exit_code == 0 and saved_plan().floor.cases.size == 1
+}
+
+test "a file that something else has changed is kept, and so is this run's plan" {
+  run_as_written()
+  Stdin.after(1s, "s")
+  Stdin.after(3s, "ld")
+  Stdin.after(5s, "q")
+  exit_code = main_with(2s, () => {
+    Fs.files["plan.json"] = json.encode(example.plan()).into_bytes()
+  })
+
+  expect exit_code == 1 and has_logged("something else has changed the file")
+  expect saved_plan() == example.plan() and Stdout.out.contains(`"is_double_sided":true`)
 }
 
 test "a file that isn't a sound plan is left alone" {
