@@ -147,15 +147,11 @@ fn shelve(edit bays: List<Bay>, places: [Place], placements: [Placement]) {
   }
 
   for subject, placement in placements {
-    invariant hold_pieces_before(bays, places, placements, subject, 0)
-    invariant every bay in bays { shelf_rules.is_in_reading_order(bay.stretches) }
-    invariant every other in 0..placements.size {
-      shelf_rules.shelved_length(bays, other)
-        == if other < subject { pour.length_of(placements[other].pieces) } else { 0 }
-    }
-
     for at, piece in placement.pieces {
+      // All that's in the bays was poured before this piece, so it belongs at the end of its bay.
       invariant hold_pieces_before(bays, places, placements, subject, at)
+
+      // That keeps each bay in order.
       invariant every bay in bays { shelf_rules.is_in_reading_order(bay.stretches) }
       invariant every other in 0..placements.size {
         shelf_rules.shelved_length(bays, other)

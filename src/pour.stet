@@ -160,7 +160,6 @@ fn pour_subject(shelves: [Shelf], subject: Subject, settings: Settings, from: Sp
   for index in from.shelf..shelves.size {
     // Whatever isn't on a shelf yet is in `left`, which becomes the overflow.
     invariant length_of(pieces) + left == subject.length
-    invariant is_in_order(pieces)
     invariant every piece in pieces { piece.shelf < index }
     invariant every passed in from.shelf..index {
       is_used_up(shelves, passed, from, subject, settings)

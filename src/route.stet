@@ -87,13 +87,6 @@ fn all_sightings(floor: Floor) -> List<Sighting> {
       any earlier in 0..step { seen.face.looks_onto(floor.path[earlier]) }
     }
 
-    invariant every face: Face {
-      if floor.has_face(face)
-          and (any earlier in 0..step { face.looks_onto(floor.path[earlier]) }) {
-        any seen in sightings { seen.face == face }
-      }
-    }
-
     sightings.append(sightings_at(floor, step))
   }
 

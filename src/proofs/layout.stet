@@ -117,9 +117,7 @@ proof fn no_gap_is_left(bays: [Bay], places: [Place], placements: [Placement]) {
   require hold_only_pieces(bays, places, placements), hold_every_piece(bays, places, placements)
   claim shelf_rules.are_packed_left(bays)
 
-  prove every subject in 0..placements.size { starts_at_a_book(placements, subject) } by {
-    carries_on_from_a_book(placements, subject)
-  }
+  prove every subject in 0..placements.size { starts_at_a_book(placements, subject) }
 }
 
 proof fn no_shelf_is_wasted(bays: [Bay], line: Line, placements: [Placement], plan: Plan) {
