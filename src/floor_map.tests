@@ -29,3 +29,8 @@ test "the legend says where each subject landed, and the status line what the pa
   expect librarian.line_with("Law").ends_with(" 2 over │")
   expect librarian.screen.contains("The path misses 1 face (░).")
 }
+
+test "no mark or lane hides another in the same square" {
+  cells = Direction.all.flat_map(direction => [mark_cell(direction), lane(direction).0])
+  expect Set.of(cells).size == 8
+}
