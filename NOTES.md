@@ -9,20 +9,21 @@
 ## Rules that must always hold
 1. Subjects stay in the order that I listed them, and no two share the same stretch of shelf.
 2. Each case fills from left to right as seen from its front, whichever way I drew the path past it.
-3. Every centimetre of the collection is either on a shelf or reported as overflow, and nothing overflows while there's a shelf further on that could take it.
+3. Every centimetre of the collection is either on a shelf or reported as overflow, and nothing overflows while there's a shelf further on that could take it. No subject goes past a shelf that could take more of it.
 4. Children's books never go above the height that I chose.
 5. Every shelf keeps the room to grow that I asked for.
-6. Every leap is marked, and every row has a sign that says what is really on it.
+6. Every leap is marked, and every row has a sign that says what is really on it, and where those subjects really continue.
 7. My plan is never lost or overwritten without my being told.
 
 ## Other rules
 - A face fills from its top shelf down, and is finished before the next one starts. A subject starts right after the one before it, on the same shelf.
 - A face takes its turn when the path first passes it on the left hand. One that's only ever passed on the right takes its turn when it's first passed.
+- Faces that look onto one square take their turns clockwise from behind the walker. Those before the way out are on the left hand, which at a dead end is all of them. A step by itself counts as heading east.
 - Room to grow is rounded up to a whole centimetre on each shelf. It starts at 20%.
 - The bottom shelf is 10 cm above the floor. The children's height starts at 130 cm.
 - High shelves that children's books pass over stay empty. If children's books overflow, the next subject still carries on from the last book that was shelved.
 - A leap is a walk of more than 4 m, unless that's changed, between the fronts of two consecutive faces that hold books. Having no way to walk between them counts as one.
-- A row runs backwards where a face's right-hand neighbour was one of the last two faces to be filled.
+- A row runs backwards where a face's right-hand neighbour was one of the last two faces to be filled. If the walk there is a leap too, only the leap is marked.
 - Rows are numbered in the order that the path reaches them, so the numbers can change with the path. The map leaves out the numbers of rows that are off the path, and those above 99.
 - Each row has one sign, for its left end, even if it has no books. It counts cases from that end.
 - "From row" and "continues in row" name the rows of the subject's books just before and just after. A subject that leaves a row and comes back has a line for each part, in shelf order.
