@@ -119,6 +119,31 @@ test "a file that something else has changed is kept, and so is this run's plan"
   expect saved_plan() == example.plan() and Stdout.out.contains(`"is_double_sided":true`)
 }
 
+test "a file that's replaced after the last change is reported, even if a later one is undone" {
+  run_as_written()
+  Stdin.after(1s, "s")
+  if each(false, true) {
+    Stdin.after(3s, "ld")
+    Stdin.after(4s, "u")
+  }
+
+  Stdin.after(5s, "q")
+  exit_code = main_with(2s, () => {
+    Fs.files["plan.json"] = json.encode(example.plan()).into_bytes()
+  })
+
+  expect exit_code == 1 and has_logged("something else has changed the file")
+  expect saved_plan() == example.plan() and Stdout.out.contains(`"is_double_sided":false`)
+}
+
+test "a file that's removed after the last change is written again" {
+  run_as_written()
+  Stdin.after(1s, "s")
+  Stdin.after(3s, "q")
+  expect main_with(2s, () => _ = Fs.files.swap_remove("plan.json")) == 0
+  expect saved_plan().floor.cases.size == 1
+}
+
 test "a file that isn't a sound plan is left alone" {
   run_as_written()
   good = json.encode(example.plan())
