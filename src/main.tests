@@ -3,6 +3,8 @@ import sockets { FakeSignals }
 import system { FakeDisk, FakeEnv, FakeLog, FakeStdin, FakeStdout }
 import tasks
 import unix { FakeTerminal }
+import extra/tui
+import ./librarian { after }
 import ./plan { Plan }
 
 with Env = FakeEnv { vars: Map(), arguments: ["plan.json"] },
@@ -142,6 +144,70 @@ test "a file that's removed after the last change is written again" {
   Stdin.after(3s, "q")
   expect main_with(2s, () => _ = Fs.files.swap_remove("plan.json")) == 0
   expect saved_plan().floor.cases.size == 1
+}
+
+// What the librarian, and the rest of the world, can do while the program runs.
+table Event    | keys: Str {
+  place_case   | "sl"
+  undo         | "u"
+  replace_file | ""
+  remove_file  | ""
+  fill_disk    | ""
+  free_disk    | ""
+}
+
+fn shows_not_saved() -> Bool {
+  var screen = tui.Pane.new(80, 24, 0)
+  _ = screen.push(Stdout.out)
+  screen.frame(0).text().contains("Not saved")
+}
+
+fn plan_after(events: [Event]) -> Plan { after(events.map(event => event.keys).join("")).app.plan }
+
+fn is_replaced_after(events: [Event]) -> Bool {
+  events.last_where(event => event is :replace_file | :remove_file) == :replace_file
+}
+
+// Gives each event a second, which is time for a save, and then looks at the screen and the file.
+fn play(events: [Event]) {
+  for at, event in events {
+    was_warned = shows_not_saved()
+    match event {
+      :place_case | :undo => {}
+      :replace_file => Fs.files["plan.json"] = json.encode(example.plan()).into_bytes()
+      :remove_file => _ = Fs.files.swap_remove("plan.json")
+      :fill_disk => Fs.free_bytes = 0
+      :free_disk => Fs.free_bytes = 1_000_000
+    }
+
+    _ = tasks.sleep(1s)
+    so_far = events[..at + 1]
+    if was_warned and not shows_not_saved() { expect saved_plan() == plan_after(so_far) }
+    if is_replaced_after(so_far) { expect saved_plan() == example.plan() }
+  }
+}
+
+test "whatever happens to the file, the librarian's work ends up in it, or they're told" (
+  drawn: List<Event>,
+) {
+  run_as_written()
+  set_time_limit(120s)
+  events = drawn.first_items(12)
+  for at, event in events {
+    if not event.keys.is_empty() { Stdin.after(1s * at + 100ms, event.keys) }
+  }
+
+  Stdin.after(1s * events.size + 100ms, "q")
+  exit_code = main_with(0s, () => play(events))
+  if is_replaced_after(events) { expect saved_plan() == example.plan() }
+  if not events.has(:place_case) {
+    expect exit_code == 0
+  } else if exit_code == 0 {
+    expect saved_plan() == plan_after(events)
+  } else {
+    expect is_replaced_after(events) or Fs.free_bytes == 0
+    expect exit_code == 1 and Stdout.out.contains(json.encode(plan_after(events)))
+  }
 }
 
 test "a file that isn't a sound plan is left alone" {
