@@ -193,12 +193,14 @@ test "whatever happens to the file, the librarian's work ends up in it, or they'
   run_as_written()
   set_time_limit(120s)
   events = drawn.first_items(12)
+
+  // The events begin after a second, by when the program has opened the file.
   for at, event in events {
-    if not event.keys.is_empty() { Stdin.after(1s * at + 100ms, event.keys) }
+    if not event.keys.is_empty() { Stdin.after(1100ms + 1s * at, event.keys) }
   }
 
-  Stdin.after(1s * events.size + 100ms, "q")
-  exit_code = main_with(0s, () => play(events))
+  Stdin.after(1100ms + 1s * events.size, "q")
+  exit_code = main_with(1s, () => play(events))
   if is_replaced_after(events) { expect saved_plan() == example.plan() }
   if not events.has(:place_case) {
     expect exit_code == 0

@@ -3,6 +3,9 @@ import io
 import json
 import ./plan { Plan }
 
+// How this run's latest save went. A run that has only looked at the plan has nothing to lose.
+type LastSave = not_needed | worked | failed
+
 // What this run knows of the file.
 pub type Storage {
   // The plan that was last read or saved.
@@ -11,6 +14,7 @@ pub type Storage {
   contents: List<u8>?,
   // A save that fails may still have reached the file.
   attempt: List<u8>? = none,
+  last_save: LastSave = :not_needed,
 }
 
 pub data ChangedElsewhere {}
@@ -19,22 +23,22 @@ ChangedElsewhere is Shown {
   fn text(self) -> LogLine { "something else has changed the file since it was opened" }
 }
 
+fn contents_of(path: Path) -> List<u8>? {
+  io.read(path) catch io.Error { reason: :missing, .. } { return none }
+}
+
 // A missing file is an empty plan.
 pub fn Storage.open(path: Path) -> Storage {
-  contents = io.read(path) catch io.Error { reason: :missing, .. } {
-    return Storage { plan: Plan.new(), contents: none }
-  }
-
+  contents = contents_of(path) else return Storage { plan: Plan.new(), contents: none }
   Storage { plan: json.decode_saved<Plan>(contents), contents }
 }
 
 pub fn Storage.has_file(self) -> Bool { @contents is not none }
 
-pub fn Storage.needs_saving(self, plan: Plan) -> Bool { plan != @plan or @attempt is not none }
+// This doesn't look at the file, so it's quick enough to ask on every frame.
+pub fn Storage.needs_saving(self, plan: Plan) -> Bool { plan != @plan or @last_save is :failed }
 
-// Fails, and leaves the file alone, if it holds something that this run didn't put there.
-pub fn Storage.save(edit self, path: Path, plan: Plan) {
-  if not @needs_saving(plan) { return }
+fn Storage.write(edit self, path: Path, plan: Plan) {
   encoded = (json.pretty(json.encode(plan)) + "\n").into_bytes()
   io.update(path, found => {
     if found is some(bytes) {
@@ -47,4 +51,15 @@ pub fn Storage.save(edit self, path: Path, plan: Plan) {
   })
 
   self = Storage { plan, contents: encoded }
+}
+
+// Makes sure that this run's work is in the file, which may have been replaced or removed since the
+// last save. Fails, and leaves the file alone, if it holds something that this run didn't put
+// there.
+pub fn Storage.save(edit self, path: Path, plan: Plan) {
+  if plan == @plan and @last_save is :not_needed { return }
+  @last_save = :failed  // This stays if either call below fails.
+  is_in_file = plan == @plan and @attempt is none and contents_of(path) == @contents
+  if not is_in_file { @write(path, plan) }
+  @last_save = :worked
 }

@@ -31,6 +31,17 @@ test "of two runs that save at once, one wins and the other is told" {
   expect is_saved[on_disk().settings.childrens_height]
 }
 
+test "a change that couldn't be saved needs no disk once it's undone" {
+  var storage = Storage.open("plan.json")
+  storage.save("plan.json", numbered(1))
+  Fs.denied = ["plan.json"]
+  expect storage.save("plan.json", numbered(2)) fails io.Error { .. }
+  Fs.denied = []
+  Fs.free_bytes = 0
+  storage.save("plan.json", numbered(1))
+  expect on_disk() == numbered(1) and not storage.needs_saving(numbered(1))
+}
+
 test "whatever fails, the file holds a whole plan, and the next save works" {
   var storage = Storage.open("plan.json")
   storage.save("plan.json", numbered(1))
