@@ -93,6 +93,12 @@ test "a change is saved in about half a second, even while the keys keep coming"
   expect main_with(1600ms, () => { expect Fs.files.has("plan.json") }) == 0
 }
 
+fn shows_not_saved() -> Bool {
+  var screen = tui.Pane.new(80, 24, 0)
+  _ = screen.push(Stdout.out)
+  screen.frame(0).text().contains("Not saved")
+}
+
 test "a save that failed is tried again without being asked" {
   run_as_written()
   Fs.free_bytes = 0
@@ -102,7 +108,7 @@ test "a save that failed is tried again without being asked" {
     expect Stdout.out.contains("Not saved")
     Fs.free_bytes = 1_000_000
     _ = tasks.sleep(600ms)
-    expect Fs.files.has("plan.json")
+    expect Fs.files.has("plan.json") and not shows_not_saved()
   })
 
   expect exit_code == 0 and saved_plan().floor.cases.size == 1
@@ -154,12 +160,6 @@ table Event    | keys: Str {
   remove_file  | ""
   fill_disk    | ""
   free_disk    | ""
-}
-
-fn shows_not_saved() -> Bool {
-  var screen = tui.Pane.new(80, 24, 0)
-  _ = screen.push(Stdout.out)
-  screen.frame(0).text().contains("Not saved")
 }
 
 fn plan_after(events: [Event]) -> Plan { after(events.map(event => event.keys).join("")).app.plan }
