@@ -183,6 +183,7 @@ fn play(events: [Event]) {
     _ = tasks.sleep(1s)
     so_far = events[..at + 1]
     if was_warned and not shows_not_saved() { expect saved_plan() == plan_after(so_far) }
+    if shows_not_saved() { expect is_replaced_after(so_far) or Fs.free_bytes == 0 }
     if is_replaced_after(so_far) { expect saved_plan() == example.plan() }
   }
 }
