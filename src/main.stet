@@ -35,17 +35,21 @@ data Paths { plan: Path, signs: Path }
 
 type State { app: App, storage: Storage }
 
-// The librarian can carry on after a failure, and the save is tried again.
+// The librarian can carry on after a failure, and `autosave` tries again.
+fn save_or_warn(path: Path, edit state: State) {
+  state.app.save_problem.clear()
+  state.storage.save(path, state.app.plan) catch e { state.app.save_problem = "Not saved: {e}" }
+}
+
 fn autosave(path: Path, edit state: State) {
-  if not state.storage.needs_saving(state.app.plan) { return state.app.save_problem.clear() }
-  if ui.every("save", save_interval) {
-    state.storage.save(path, state.app.plan) catch e { state.app.save_problem = "Not saved: {e}" }
+  if state.storage.needs_saving(state.app.plan) and ui.every("save", save_interval) {
+    save_or_warn(path, edit state)
   }
 }
 
 fn write_signs(paths: Paths, edit state: State) {
-  // Two names can only be compared once the file exists. `autosave` reports a failure here.
-  state.storage.save(paths.plan, state.app.plan) catch _ {}
+  // Two names can only be compared once the file exists.
+  save_or_warn(paths.plan, edit state)
   if io.is_same_file(paths.plan, paths.signs) { fail error.other("that's the plan's own file") }
   io.save(paths.signs, signs.printout(state.app.plan, state.app.layout))
 }
