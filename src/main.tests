@@ -249,6 +249,24 @@ test "the signs never replace the plan" {
   expect main() == 0 and saved_plan() == example.plan() and Stdout.out.contains("own file")
 }
 
+test "--signs given a plan, as if it were --print, doesn't destroy it" {
+  run_as_written()
+  Fs.files["branch.json"] = json.encode(example.plan()).into_bytes()
+  Env.arguments = ["--signs", "branch.json"]
+  Stdin.after(1s, "3p")
+  Stdin.after(2s, "q")
+  expect main() == 0 and Fs.files["branch.json"] == json.encode(example.plan()).bytes
+  expect Stdout.out.contains("weren't written")
+}
+
+test "the signs don't take the place of a plan that has no file yet" {
+  run_as_written()
+  Env.arguments = ["signs.txt"]
+  Stdin.after(1s, "3p")
+  Stdin.after(2s, "1sq")
+  expect main() == 0 and Storage.open("signs.txt").plan.floor.cases.size == 1
+}
+
 test "--print needs a plan, but no terminal" {
   run_as_written()
   Terminal.attached = false
