@@ -1,4 +1,5 @@
 // These tests run the real main on a fake terminal. Time is simulated, so waiting takes no time.
+import file_details
 import sockets { FakeSignals }
 import system { FakeDisk, FakeEnv, FakeLog, FakeStdin, FakeStdout }
 import tasks
@@ -265,6 +266,52 @@ test "the signs don't take the place of a plan that has no file yet" {
   Stdin.after(1s, "3p")
   Stdin.after(2s, "1sq")
   expect main() == 0 and Storage.open("signs.txt").plan.floor.cases.size == 1
+}
+
+// What the name that's given for the signs leads to.
+table Target      | may_hold_signs: Bool {
+  nothing         | true
+  old_signs       | true
+  other_json      | true
+  another_plan    | false
+  link_to_another | false
+  own_name        | false
+  link_to_own     | false
+  linked_from_own | false
+}
+
+fn set_up(target: Target) {
+  other = json.encode(example.plan()).into_bytes()
+  Env.arguments = ["plan.json", "--signs", if target is :own_name { "./plan.json" } else { "out" }]
+  match target {
+    :nothing | :own_name => {}
+    :old_signs => Fs.files["out"] = example_printout().into_bytes()
+    :other_json => Fs.files["out"] = copy `{"floor":2}`.bytes
+    :another_plan => Fs.files["out"] = other
+    :link_to_another => {
+      Fs.files["other.json"] = other
+      file_details.make_symlink("other.json", "out")
+    }
+    :link_to_own => file_details.make_symlink("plan.json", "out")
+    :linked_from_own => file_details.make_symlink("out", "plan.json")
+  }
+}
+
+test "the signs are written to any file but a plan's, whether or not this one is saved yet" {
+  run_as_written()
+  target = each(Target.all)
+  set_up(target)
+  before = each("", "s")
+  Stdin.after(1s, "{before}3p")
+  Stdin.after(2s, "1ldq")
+  expect main() == 0 and saved_plan() == after("{before}ld").app.plan
+  expect Stdout.out.contains("weren't written") != target.may_hold_signs
+  if target.may_hold_signs {
+    app = after(before).app
+    expect Fs.files["out"] == signs.printout(app.plan, app.layout).bytes
+  } else if target is :another_plan | :link_to_another {
+    expect Storage.open("out").plan == example.plan()
+  }
 }
 
 test "--print needs a plan, but no terminal" {
