@@ -34,4 +34,4 @@
 - A change is saved within about half a second. A file that isn't a valid plan is refused, and one that something else has changed since it was opened isn't overwritten.
 - A run that has changed the plan looks at the file again as it ends. If the file has gone it's written again, and if something else has changed it, even another run, that's a failed save.
 - A failed save is shown until the file holds the plan. If the last one fails, the plan is printed as JSON and the exit code is 1.
-- Writing the signs replaces their file, unless that's the plan's own.
+- Writing the signs replaces their file, unless it holds a valid plan or is where this plan is to be saved.

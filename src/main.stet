@@ -3,6 +3,7 @@
 // Plans how a library's collection flows through its bookcases, and keeps the plan in FILE.
 import cli
 import error
+import file_details
 import io
 import json
 import screen_io { ScreenIo }
@@ -35,28 +36,29 @@ data Paths { plan: Path, signs: Path }
 
 type State { app: App, storage: Storage }
 
-// The librarian can carry on after a failure, and `autosave` tries again.
-fn save_or_warn(path: Path, edit state: State) {
-  state.app.save_problem.clear()
-  state.storage.save(path, state.app.plan) catch e { state.app.save_problem = "Not saved: {e}" }
-}
-
+// The librarian can carry on after a failure, and the save is tried again.
 fn autosave(path: Path, edit state: State) {
   if state.storage.needs_saving(state.app.plan) and ui.every("save", save_interval) {
-    save_or_warn(path, edit state)
+    state.app.save_problem.clear()
+    state.storage.save(path, state.app.plan) catch e { state.app.save_problem = "Not saved: {e}" }
   }
 }
 
-fn write_signs(paths: Paths, edit state: State) {
-  // Two names can only be compared once the file exists.
-  save_or_warn(paths.plan, edit state)
-  if io.is_same_file(paths.plan, paths.signs) { fail error.other("that's the plan's own file") }
+// The plan may have no file yet, so this also compares the places where each would be saved.
+fn Paths.lead_to_one_file(self) -> Bool {
+  io.is_same_file(@plan, @signs)
+    or io.is_within(file_details.resolve_link(@signs), file_details.resolve_link(@plan))
+}
+
+fn write_signs(paths: Paths, state: State) {
+  if paths.lead_to_one_file() { fail error.other("that's the plan's own file") }
+  if storage.holds_plan(paths.signs) { fail error.other("that file holds another plan") }
   io.save(paths.signs, signs.printout(state.app.plan, state.app.layout))
 }
 
 fn print_if_asked(paths: Paths, edit state: State) {
   if not replace(edit state.app.wants_printout, false) { return }
-  write_signs(paths, edit state) catch e {
+  write_signs(paths, state) catch e {
     state.app.notice = "The signs weren't written: {e}"
     return
   }

@@ -1,5 +1,4 @@
 // These tests run the real main on a fake terminal. Time is simulated, so waiting takes no time.
-import file_details
 import sockets { FakeSignals }
 import system { FakeDisk, FakeEnv, FakeLog, FakeStdin, FakeStdout }
 import tasks

@@ -33,6 +33,13 @@ pub fn Storage.open(path: Path) -> Storage {
   Storage { plan: json.decode_saved<Plan>(contents), contents }
 }
 
+// Only an ordinary file is read, since reading a printer or a pipe could wait for ever.
+pub fn holds_plan(path: Path) -> Bool {
+  if io.stat(path)?.kind != :file { return false }
+  _ = Storage.open(path) catch json.Error(_) { return false }
+  true
+}
+
 pub fn Storage.has_file(self) -> Bool { @contents is not none }
 
 // This doesn't look at the file, so it's quick enough to ask on every frame.
