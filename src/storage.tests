@@ -1,6 +1,8 @@
 import sim
 import system { FakeDisk }
 import tasks
+import ./layout { Layout }
+import ./signs
 import ./sketch { Scatter }
 
 with Fs, Disk, FileInfo, FileControl = FakeDisk.new()
@@ -17,6 +19,32 @@ test "a plan reads back as it was saved" (scatter: Scatter) {
   var storage = Storage.open("plan.json")
   storage.save("plan.json", scatter.plan())
   expect on_disk() == scatter.plan()
+}
+
+// It has every part of the format, and nothing at its default. `stet test --thorough` damages it.
+const sample = `
+  {
+    "floor": {
+      "room": {"width": 2, "depth": 3},
+      "cases": [[
+        {"x": 1, "y": 1},
+        {"facing": "north", "is_double_sided": true, "shelving": {"width": 80, "shelves": 4, "spacing": 25}}
+      ]],
+      "path": [{"x": 1, "y": 0}, {"x": 0, "y": 0}, {"x": 1, "y": 2}]
+    },
+    "subjects": [{"name": "Contes illustrés", "length": 300, "is_childrens": true}],
+    "settings": {"growth_percent": 25, "childrens_height": 60, "longest_walk": 3}
+  }
+  `
+
+test "a plan that's been written out by hand is read in full" {
+  Fs.files["plan.json"] = copy sample.bytes
+  plan = on_disk()
+  layout = Layout.of(plan)
+
+  // Each face has two shelves that are low enough, and each of those takes 60 cm.
+  expect signs.printout(plan, layout).ends_with("Overflow: 0.6 m\n  Contes illustrés: 0.6 m\n")
+  expect layout.breaks.map(found => found.kind) == [:leap(4)]
 }
 
 test "of two runs that save at once, one wins and the other is told" {
