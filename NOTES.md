@@ -5,6 +5,10 @@
 - **What is "above the chosen height"?** Here it's the top of a shelf's opening, so no part of a children's book is above it. Measuring the board would allow one more shelf.
 - **How far is a leap?** Here it's a walk around the cases that is longer than a distance the librarian chooses.
 - **Is a double-sided run of cases one row or two?** Here it's two, each with its own sign.
+- **Should a short jump back along a row be a break?** Here it isn't. Cases that fill in the order 2, 3, 4, 1 get no mark, and their sign says "cases 1-4". Nor do separate cases that are passed from right to left.
+- **Should other books use the high shelves that children's books pass over?** Here they don't, which keeps the order. So a later subject can overflow while those shelves are empty.
+- **Should a plan that can't be saved go to a second file?** Here it's only printed as the program ends, so it's lost if the terminal is closed while "Not saved" is showing.
+- **Should the plan as it was opened be kept?** Here every change is saved over it, and undo ends with the run. So `c` on the path's start and then `q` loses the path for good.
 
 ## Rules that must always hold
 1. Subjects stay in the order that I listed them, and no two share the same stretch of shelf.
@@ -23,7 +27,7 @@
 - The bottom shelf is 10 cm above the floor. The children's height starts at 130 cm.
 - High shelves that children's books pass over stay empty. If children's books overflow, the next subject still carries on from the last book that was shelved.
 - A leap is a walk of more than 4 m, unless that's changed, between the fronts of two consecutive faces that hold books. Having no way to walk between them counts as one.
-- A row runs backwards where a face's right-hand neighbour was one of the last two faces to be filled. If the walk there is a leap too, only the leap is marked.
+- A row runs backwards where a face's right-hand neighbour was one of the last two faces to be filled. If the walk there is a leap too, only the leap is marked. If a leap starts there, its `!` hides the `?` on the map, and `n` still visits both.
 - Rows are numbered in the order that the path reaches them, so the numbers can change with the path. The map leaves out the numbers of rows that are off the path, and those above 99.
 - Each row has one sign, for its left end, even if it has no books. It counts cases from that end.
 - "From row" and "continues in row" name the rows of the subject's books just before and just after. A subject that leaves a row and comes back has a line for each part, in shelf order.
