@@ -1,12 +1,7 @@
 # Notes
 
 ## Open questions
-- **What does "leaving room to grow" mean?** Here one share of every shelf is left empty at its right end. It isn't set for each subject.
-- **What is "above the chosen height"?** Here it's the top of a shelf's opening, so no part of a children's book is above it. Measuring the board would allow one more shelf.
-- **How far is a leap?** Here it's a walk around the cases that is longer than a distance the librarian chooses.
-- **Is a double-sided run of cases one row or two?** Here it's two, each with its own sign.
-- **Should a short jump back along a row be a break?** Here it isn't. Cases that fill in the order 2, 3, 4, 1 get no mark, and their sign says "cases 1-4". Nor do separate cases that are passed from right to left.
-- **Should other books use the high shelves that children's books pass over?** Here they don't, which keeps the order. So a later subject can overflow while those shelves are empty.
+- **Should a short jump back along a row be a break?** Here it isn't. Cases that fill in the order 2, 3, 4, 1 get no mark, and their sign says "cases 1-4".
 - **Should a plan that can't be saved go to a second file?** Here it's only printed as the program ends, so it's lost if the terminal is closed while "Not saved" is showing.
 - **Should the plan as it was opened be kept?** Here every change is saved over it, and undo ends with the run. So `c` on the path's start and then `q` loses the path for good.
 
@@ -23,10 +18,12 @@
 - A face fills from its top shelf down, and is finished before the next one starts. A subject starts right after the one before it, on the same shelf.
 - A face takes its turn when the path first passes it on the left hand. One that's only ever passed on the right takes its turn when it's first passed.
 - Faces that look onto one square take their turns clockwise from behind the walker. Those before the way out are on the left hand, which at a dead end is all of them. A step by itself counts as heading east.
-- Room to grow is rounded up to a whole centimetre on each shelf. It starts at 20%.
-- The bottom shelf is 10 cm above the floor. The children's height starts at 130 cm.
-- High shelves that children's books pass over stay empty. If children's books overflow, the next subject still carries on from the last book that was shelved.
-- A leap is a walk of more than 4 m, unless that's changed, between the fronts of two consecutive faces that hold books. Having no way to walk between them counts as one.
+- Room to grow is one share of every shelf, left empty at its right end, and isn't set for each subject. It's rounded up to a whole centimetre on each shelf, and starts at 20%.
+- The bottom shelf is 10 cm above the floor. The children's height is measured to the top of a shelf's opening, and starts at 130 cm.
+- High shelves that children's books pass over stay empty, even if a later subject overflows. If children's books overflow, the next subject still carries on from the last book that was shelved.
+- A leap is a walk around the cases that's longer than the chosen distance, between the fronts of two consecutive faces that hold books. That distance starts at 4 m. Having no way to walk between them counts as a leap.
+- A double-sided run of cases is two rows, each with its own sign.
+- Cases with a gap between them are separate rows, and passing them from right to left is no break.
 - A row runs backwards where a face's right-hand neighbour was one of the last two faces to be filled. If the walk there is a leap too, only the leap is marked. If a leap starts there, its `!` hides the `?` on the map, and `n` still visits both.
 - Rows are numbered in the order that the path reaches them, so the numbers can change with the path. The map leaves out the numbers of rows that are off the path, and those above 99.
 - Each row has one sign, for its left end, even if it has no books. It counts cases from that end.
