@@ -113,12 +113,45 @@ test "furnished floors often have each kind of break" {
   expect found.count(of_floor => of_floor.has(:cut_off)) >= 5
 }
 
-test "a right-hand neighbour that was filled three faces ago doesn't make a row run backwards" {
-  var plan = walked(["vvvv", "...."], 1, 1, "ee")
-  walk(edit plan.floor, 0, 1, "")
-  expect kinds(plan) == []
-  plan.floor.remove(Square { x: 3, y: 0 })
-  expect kinds(plan) == [:backwards]
+// Four cases in a row, in a room of 8 by 3 m. `opposite` is the far side of their aisle.
+fn row_of_four(strokes: [(Int, Str)], length: Length, opposite: Str = "........") -> Plan {
+  var floor = sketch(["vvvv....", "........", opposite])
+  for (x, moves) in strokes { walk(edit floor, x, 1, moves) }
+  plan_of(floor, [("Fiction", length)])
+}
+
+// Returns each break with the square of the case that it leads to.
+fn places(plan: Plan) -> List<(BreakKind, Text)> {
+  Layout.of(plan).breaks.map(found => (found.kind, found.to.square.label()))
+}
+
+test "a row that fills in the order 2, 3, 4, 1 runs backwards at its first case" {
+  var librarian = Librarian.new(row_of_four([(1, "ee"), (0, "")], 1700))
+  expect places(librarian.app.plan) == [(:backwards, "1,1")]
+  expect librarian.tiles(0, 1).join("").contains("?")
+  librarian.press("n")
+  expect librarian.screen.contains("1 of 1: Row 1 runs from right to left, within Fiction.")
+}
+
+test "a jump back is no break if its case is empty, and only a leap if it's long" {
+  expect kinds(row_of_four([(1, "ee"), (0, "")], 1200)) == []
+  var plan = row_of_four([(1, "ee"), (0, "")], 1700)
+  plan.settings.longest_walk = 2
+  expect kinds(plan) == [:leap(3)]
+}
+
+test "a row runs backwards only where it jumps back" {
+  expect places(row_of_four([(2, "e"), (0, "e")], 1700)) == [(:backwards, "1,1")]
+  expect kinds(row_of_four([(3, "www")], 1700)) == [:backwards, :backwards, :backwards]
+}
+
+test "a jump back is a break after one face of another row, but not after two" {
+  expect places(row_of_four([(1, "eewww")], 2100, "...^....")) == [(:backwards, "1,1")]
+  expect kinds(row_of_four([(1, "eewww")], 2500, "..^^....")) == []
+}
+
+test "cases with a gap between them may be passed from right to left" {
+  expect kinds(walked(["v.v", "..."], 2, 1, "ww")) == []
 }
 
 test "n says when there's no way to walk, and which subject begins there" {
