@@ -1,3 +1,4 @@
+import random
 import ./collection { Length, Subject }
 import ./grid { Direction, Square }
 import ./layout { Layout }
@@ -74,6 +75,27 @@ fn plain_distance(floor: Floor, from: Square, to: Square) -> Int? {
   none
 }
 
+// Returns the faces that a reader passes on going along the row from this one, to its end.
+fn rest_of_row(floor: Floor, face: Face, way: Direction) -> List<Face> {
+  var passed = List<Face>(), next = Face { ..face, square: face.square.step(way) }
+  while floor.has_face(next) {
+    passed.push(next)
+    next.square = next.square.step(way)
+  }
+
+  passed
+}
+
+fn plain_jumps_back(floor: Floor, faces: [Face], at: Size) -> Bool {
+  face = faces[at]
+  for earlier in [at - 1, at - 2].filter(turn => turn >= 0) {
+    if rest_of_row(floor, face, face.direction.left()).has(faces[earlier]) { return true }
+    if rest_of_row(floor, face, face.direction.right()).has(faces[earlier]) { return false }
+  }
+
+  false
+}
+
 fn plain_breaks(plan: Plan, layout: Layout) -> List<Break> {
   faces = layout.bays.filter(bay => bay.filled() > 0).map(bay => bay.face)
   var expected = List<Break>()
@@ -82,7 +104,7 @@ fn plain_breaks(plan: Plan, layout: Layout) -> List<Break> {
     kind: BreakKind = match plain_distance(plan.floor, from.front(), to.front()) {
       none => :cut_off
       some(metres) if metres > plan.settings.longest_walk => :leap(metres)
-      _ if faces.find(to.on_right()) is some(turn) and at - turn is 1 | 2 => :backwards
+      _ if plain_jumps_back(plan.floor, faces, at) => :backwards
       _ => continue
     }
 
@@ -103,6 +125,21 @@ test "every long walk and every step backwards is a break, and nothing else is" 
     layout = Layout.of(plan)
     expect layout.breaks == plain_breaks(plan, layout)
   }
+}
+
+// A furnished floor's path seldom skips about within one row.
+test "in whatever order an aisle's faces fill, the breaks are just its jumps back" (seed: u64) {
+  var rng = random.new(seed)
+  var floor = sketch(
+    each(["vvvv.v", "......", "......", "^^^^^^"], [">..<", ">..<", "...<", ">..<", ">..<", ">..<"])
+  )
+  var faces = floor.faces()
+  rng.shuffle(edit faces)
+  for face in faces { expect floor.extend_path(face.front()) }
+  var plan = plan_of(floor, [("Art", 100_000)])
+  plan.settings.longest_walk = 10
+  layout = Layout.of(plan)
+  expect layout.breaks == plain_breaks(plan, layout)
 }
 
 // Otherwise the generated tests could pass without having met one.
