@@ -1,7 +1,6 @@
 # Notes
 
 ## Open questions
-- **Should a short jump back along a row be a break?** Here it isn't. Cases that fill in the order 2, 3, 4, 1 get no mark, and their sign says "cases 1-4".
 - **Should a plan that can't be saved go to a second file?** Here it's only printed as the program ends, so it's lost if the terminal is closed while "Not saved" is showing.
 - **Should the plan as it was opened be kept?** Here every change is saved over it, and undo ends with the run. So `c` on the path's start and then `q` loses the path for good.
 
@@ -13,6 +12,7 @@
 5. Every shelf keeps the room to grow that I asked for.
 6. Every leap is marked, and every row has a sign that says what is really on it, and where those subjects really continue.
 7. My plan is never lost or overwritten without my being told.
+8. Every jump back along a row, by the rule below, is a break, and nothing else is called backwards.
 
 ## Other rules
 - A face fills from its top shelf down, and is finished before the next one starts. A subject starts right after the one before it, on the same shelf.
@@ -24,7 +24,7 @@
 - A leap is a walk around the cases that's longer than the chosen distance, between the fronts of two consecutive faces that hold books. That distance starts at 4 m. Having no way to walk between them counts as a leap.
 - A double-sided run of cases is two rows, each with its own sign.
 - Cases with a gap between them are separate rows, and passing them from right to left is no break.
-- A row runs backwards where a face's right-hand neighbour was one of the last two faces to be filled. If the walk there is a leap too, only the leap is marked. If a leap starts there, its `!` hides the `?` on the map, and `n` still visits both.
+- For each face that holds books, look at the two faces that were filled just before it, and take the later of those that are in its own row. If that one is anywhere to its right, the row runs backwards at this face. If the walk there is a leap too, only the leap is marked. If a leap starts there, its `!` hides the `?` on the map, and `n` still visits both.
 - Rows are numbered in the order that the path reaches them, so the numbers can change with the path. The map leaves out the numbers of rows that are off the path, and those above 99.
 - Each row has one sign, for its left end, even if it has no books. It counts cases from that end.
 - "From row" and "continues in row" name the rows of the subject's books just before and just after. A subject that leaves a row and comes back has a line for each part, in shelf order.

@@ -79,6 +79,12 @@ pub fn Face.on_right(self) -> Face {
   Face { ..self, square: @square.step(@direction.left()) }
 }
 
+// How far to that reader's right this face is, from the room's north-west square.
+pub fn Face.metres_to_right(self) -> Int {
+  rightward = @direction.left()
+  @square.x * rightward.dx + @square.y * rightward.dy
+}
+
 // The path may visit a square several times, and may skip from one square to a distant one.
 pub type Floor {
   pub readonly room: Room,

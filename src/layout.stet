@@ -211,7 +211,7 @@ pub fn Layout.of(plan: Plan) -> Layout {
     rows: all_rows,
     row_of,
     rows_of_subject,
-    breaks: breaks.find(plan.floor, sequence, plan.settings.longest_walk),
+    breaks: breaks.find(plan.floor, sequence, row_of, plan.settings.longest_walk),
   }
 }
 
