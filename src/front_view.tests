@@ -33,3 +33,29 @@ test "at a column to a centimetre, a face shows each book on its own shelf" (see
       == expected.map(books => books.pad_end(bay.shelving.width, '_')).join("\n")
   }
 }
+
+// Returns what stands above each face's shelves.
+fn label_line(librarian: Librarian) -> Text {
+  lines = librarian.screen.lines()
+  title = lines.find_where(line => line.contains("From the front")) else panic("it isn't shown")
+  parts = lines[title + 1].split_text("│").list()
+  parts[parts.size - 2].words().list().join(" ")
+}
+
+fn standing_at(rows: [Str], x: Int, y: Int) -> Librarian {
+  var floor = sketch(rows)
+  walk(edit floor, x, y, "")
+  var librarian = Librarian.new(plan_of(floor, []))
+  librarian.press("l".repeat(x) + "j".repeat(y))
+  librarian
+}
+
+test "labels that don't fit are shortened to the row's number and an initial" {
+  expect label_line(standing_at([".v.", ">.<", ".^."], 1, 1)) == "4N 1E 2S 3W"
+  expect label_line(standing_at([".v.", "..<", ".^."], 1, 1)) == "3N 1S 2W"
+}
+
+test "labels that fit are given in full" {
+  expect label_line(standing_at([".v.", "...", "..."], 1, 1)) == "Row 1 south"
+  expect label_line(standing_at([".v.", "...", ".^."], 1, 1)) == "Row 2 north Row 1 south"
+}
