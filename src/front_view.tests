@@ -1,3 +1,5 @@
+import ./floor { Case, Floor }
+import ./grid { Room, Square }
 import ./librarian { Librarian }
 import ./sketch { furnished, plan_of, sketch, walk }
 
@@ -34,13 +36,15 @@ test "at a column to a centimetre, a face shows each book on its own shelf" (see
   }
 }
 
-// Returns what stands above each face's shelves.
-fn label_line(librarian: Librarian) -> Text {
+// Returns the words on a line of the front view, where line 1 has the labels.
+fn words_on_line(librarian: Librarian, number: Size) -> List<Text> {
   lines = librarian.screen.lines()
   title = lines.find_where(line => line.contains("From the front")) else panic("it isn't shown")
-  parts = lines[title + 1].split_text("│").list()
-  parts[parts.size - 2].words().list().join(" ")
+  parts = lines[title + number].split_text("│").list()
+  parts[parts.size - 2].words().map(word => Text(word))
 }
+
+fn label_line(librarian: Librarian) -> Text { words_on_line(librarian, 1).join(" ") }
 
 fn standing_at(rows: [Str], x: Int, y: Int) -> Librarian {
   var floor = sketch(rows)
@@ -58,4 +62,37 @@ test "labels that don't fit are shortened to the row's number and an initial" {
 test "labels that fit are given in full" {
   expect label_line(standing_at([".v.", "...", "..."], 1, 1)) == "Row 1 south"
   expect label_line(standing_at([".v.", "...", ".^."], 1, 1)) == "Row 2 north Row 1 south"
+}
+
+test "whichever faces are shown, each label is whole, and in full if they all fit" {
+  chosen = each(1..16)  // This has a bit for each direction.
+  faces = Direction.all
+    .filter(way => (chosen >> Int(way)) & 1 == 1)
+    .map(way => Face { square: Square { x: 1, y: 1 }.step(way.opposite()), direction: way })
+
+  // The path passes some other rows first, so that the numbers have up to three digits.
+  rows_before = each(0, 8, 98)
+  var floor = Floor.new(Room { width: 24, depth: 20 })
+  for face in faces {
+    floor.place(face.square, Case { facing: face.direction, is_double_sided: false })
+  }
+
+  for at in 0..rows_before {
+    (x, y) = (4 + at % 10 * 2, at / 10 * 2)
+    floor.place(Square { x, y }, Case { facing: :south, is_double_sided: false })
+    walk(edit floor, x, y + 1, "")
+  }
+
+  walk(edit floor, 1, 1, "")
+  var librarian = Librarian.new(plan_of(floor, []), size: (each(80, 25), 24))
+  librarian.press("lj")
+  numbers = faces.map(face => librarian.app.layout.row_number(face))
+  full = List.filled_by(faces.size, at => "Row {numbers[at]} {faces[at].direction.name}")
+  short = List.filled_by(
+    faces.size,
+    at => "{numbers[at]}{["N", "E", "S", "W"][Int(faces[at].direction)]}",
+  )
+  shelves = words_on_line(librarian, 2)
+  all_fit = List.filled_by(faces.size, at => full[at].size <= shelves[at].size).all(fits => fits)
+  expect label_line(librarian) == (if all_fit { full } else { short }).join(" ")
 }
