@@ -38,15 +38,44 @@ fn draw_face(edit frame: Frame, app: App, face: Face) {
   if bay is some(filled) { draw_books(edit frame, filled) }
 }
 
+fn full_label(app: App, face: Face) -> Text {
+  "Row {app.layout.row_number(face)} {face.direction.name}"
+}
+
+fn short_label(app: App, face: Face) -> Text {
+  "{app.layout.row_number(face)}{face.direction.name.first_bytes(1).upper_ascii()}"
+}
+
+const gap = 1
+
+// Shares out the columns that the gaps leave, as evenly as it can.
+fn face_widths(columns: Size, count: Size) -> List<Size> {
+  room = max(columns - gap * (count - 1), 0)
+  List.filled_by(count, at => room * (at + 1) / count - room * at / count)
+}
+
+fn side_by_side(app: App, faces: [Face], shelves: Size, columns: Size) {
+  widths = face_widths(columns, faces.size)
+  var all_fit = true
+  for at, face in faces {
+    if full_label(app, face).size > widths[at] { all_fit = false }
+  }
+
+  ui.row(
+    gap: gap,
+    () => for at, face in faces {
+      ui.column(width: :fixed(widths[at]), () => {
+        ui.label(if all_fit { full_label(app, face) } else { short_label(app, face) })
+        ui.canvas(height: :fixed(shelves), (edit frame) => draw_face(edit frame, app, face))
+      })
+    },
+  )
+}
+
 pub fn show(app: App) {
   faces = faces_at_cursor(app)
   shelves = faces.map(face => app.plan.floor.case_of(face).shelving.shelves).max() else return
-  ui.panel("From the front", height: :fit, () => ui.row(gap: 1, () => {
-    for face in faces {
-      ui.column(width: :fill, () => {
-        ui.label("Row {app.layout.row_number(face)} {face.direction.name}")
-        ui.canvas(height: :fixed(shelves), (edit frame) => draw_face(edit frame, app, face))
-      })
-    }
-  }))
+  ui.panel("From the front", height: :fit, () => {
+    ui.with_size(height: :fit, (columns, _) => side_by_side(app, faces, shelves, columns))
+  })
 }
