@@ -144,6 +144,32 @@ test "a file that's replaced after the last change is reported, even if a later 
   expect saved_plan() == example.plan() and Stdout.out.contains(`"is_double_sided":false`)
 }
 
+fn spare_files() -> List<Text> { Fs.files.keys().filter(name => name != "plan.json").sorted() }
+
+fn plan_in(name: Str) -> Plan { Storage.open("./{name}").plan }
+
+fn has_printed_a_plan() -> Bool { Stdout.out.contains(`"is_double_sided"`) }
+
+fn put_plan(plan: Plan) { Fs.files["plan.json"] = json.encode(plan).into_bytes() }
+
+test "work that can't be saved goes beside its file, at q and when the terminal is closed" {
+  run_as_written()
+  put_plan(Plan.new())
+  Stdin.after(2s, "s")
+  Stdin.after(3s, "q")
+  expect main_with(1s, () => put_plan(example.plan())) == 1
+  expect has_logged("plan.json.unsaved-1") and not has_printed_a_plan()
+  expect plan_in("plan.json.unsaved-1") == after("s").app.plan and saved_plan() == example.plan()
+
+  put_plan(Plan.new())
+  Stdin.after(2s, "d")
+  Signals.after(3s, :hup)
+  _ = main_with(1s, () => put_plan(example.plan()))
+  expect Signals.exit_signal == :hup and has_logged("plan.json.unsaved-2")
+  expect plan_in("plan.json.unsaved-2") == after("d").app.plan and saved_plan() == example.plan()
+  expect plan_in("plan.json.unsaved-1") == after("s").app.plan
+}
+
 test "a file that's removed after the last change is written again" {
   run_as_written()
   Stdin.after(1s, "s")
