@@ -4,6 +4,7 @@ import system { FakeDisk, FakeEnv, FakeLog, FakeStdin, FakeStdout }
 import tasks
 import unix { FakeTerminal }
 import extra/tui
+import ./endings { Ending }
 import ./librarian { after }
 import ./plan { Plan }
 
@@ -214,8 +215,9 @@ fn play(events: [Event]) {
   }
 }
 
-test "whatever happens to the file, the librarian's work ends up in it, or they're told" (
+test "whatever happens to the file, the librarian's work ends up in it, or beside it, or is printed" (
   drawn: List<Event>,
+  ending: Ending,
 ) {
   run_as_written()
   set_time_limit(120s)
@@ -226,16 +228,27 @@ test "whatever happens to the file, the librarian's work ends up in it, or they'
     if not event.keys.is_empty() { Stdin.after(1100ms + 1s * at, event.keys) }
   }
 
-  Stdin.after(1100ms + 1s * events.size, "q")
-  exit_code = main_with(1s, () => play(events))
-  if is_replaced_after(events) { expect saved_plan() == example.plan() }
-  if not events.has(:place_case) {
-    expect exit_code == 0
-  } else if exit_code == 0 {
-    expect saved_plan() == plan_after(events)
+  end = 1100ms + 1s * events.size
+  if ending.signal is some(signal) {
+    Signals.after(end, signal)
   } else {
-    expect is_replaced_after(events) or Fs.free_bytes == 0
-    expect exit_code == 1 and Stdout.out.contains(json.encode(plan_after(events)))
+    Stdin.after(end, ending.keys)
+  }
+
+  exit_code = main_with(1s, () => play(events))
+  expect Signals.exit_signal == ending.signal
+  if is_replaced_after(events) { expect saved_plan() == example.plan() }
+  if exit_code != 1 {
+    expect exit_code == if ending is :quit { 0 } else { 130 }
+    expect spare_files() == [] and not has_printed_a_plan()
+    if events.has(:place_case) { expect saved_plan() == plan_after(events) }
+  } else if Fs.free_bytes == 0 {
+    expect events.has(:place_case) and spare_files() == []
+    expect Stdout.out.contains(json.encode(plan_after(events)))
+  } else {
+    expect events.has(:place_case) and is_replaced_after(events) and not has_printed_a_plan()
+    expect spare_files() == ["plan.json.unsaved-1"] and has_logged("plan.json.unsaved-1")
+    expect plan_in("plan.json.unsaved-1") == plan_after(events)
   }
 }
 
