@@ -1,7 +1,6 @@
 # Notes
 
 ## Open questions
-- **Should a plan that can't be saved go to a second file?** Here it's only printed as the program ends, so it's lost if the terminal is closed while "Not saved" is showing.
 - **Should the plan as it was opened be kept?** Here every change is saved over it, and undo ends with the run. So `c` on the path's start and then `q` loses the path for good.
 
 ## Rules that must always hold
@@ -13,6 +12,7 @@
 6. Every leap is marked, and every row has a sign that says what is really on it, and where those subjects really continue.
 7. My plan is never lost or overwritten without my being told.
 8. Every jump back along a row, by the rule below, is a break, and nothing else is called backwards.
+9. Writing a spare file never replaces anything that's already there. The program never removes one, and never leaves half of one.
 
 ## Other rules
 - A face fills from its top shelf down, and is finished before the next one starts. A subject starts right after the one before it, on the same shelf.
@@ -35,5 +35,7 @@
 - All that's drawn in one go is one step of undo. Undo doesn't outlast the run.
 - A change is saved within about half a second. A file that isn't a valid plan is refused, and one that something else has changed since it was opened isn't overwritten.
 - A run that has changed the plan looks at the file again as it ends. If the file has gone it's written again, and if something else has changed it, even another run, that's a failed save.
-- A failed save is shown until the file holds the plan. If the last one fails, the plan is printed as JSON and the exit code is 1.
+- A failed save is shown until the file holds the plan. If the last one fails, the plan is written beside its file, as FILE.unsaved-N, and the error names it. Only if that fails too is the plan printed as JSON. Either way the exit code is 1, unless a signal stopped the run, which then ends by that signal.
+- A signal that comes once the screen has closed is ignored, so that the last save can finish.
+- A spare file takes the lowest number from 1 whose name is free, and opens as an ordinary plan. It goes beside the name that was given, even if that's a link, and has the permissions of any new file.
 - Writing the signs replaces their file, unless it holds a valid plan or is where this plan is to be saved.

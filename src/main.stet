@@ -7,6 +7,7 @@ import file_details
 import io
 import json
 import screen_io { ScreenIo }
+import sockets
 import terminal
 import extra/term_ui as ui
 import ./app { App }
@@ -83,12 +84,26 @@ fn run_on_screen(paths: Paths, edit state: State) -> ui.Ending {
   ending
 }
 
-fn edit_plan(paths: Paths, take state: State) -> u8 {
-  ending = run_on_screen(paths, edit state)
-  state.storage.save(paths.plan, state.app.plan) catch e {
-    Console.print(json.encode(state.app.plan))
-    fail Failure { message: "can't save the plan, so it's printed above: {e}" }
+// Fails, and says where the plan is, if it can't be put in its own file.
+fn last_save(path: Path, edit state: State) {
+  state.storage.save(path, state.app.plan) catch e {
+    spare = storage.set_aside(path, state.app.plan) catch spare_error {
+      Console.print(json.encode(state.app.plan))
+      fail Failure { message: "can't save the plan, so it's printed above: {e}; {spare_error}" }
+    }
+
+    fail Failure { message: "can't save the plan, so it's in {spare.display()}: {e}" }
   }
+}
+
+fn edit_plan(paths: Paths, take state: State) -> u8 {
+  // The screen still gets these signals. One that comes after it has closed would kill the last
+  // save.
+  ending = sockets.ignore_signals([:term, :int, :hup, :quit], () => {
+    how = run_on_screen(paths, edit state)
+    last_save(paths.plan, edit state)
+    how
+  })
 
   match ending {
     :quit => 0

@@ -125,7 +125,7 @@ test "a file that something else has changed is kept, and so is this run's plan"
   })
 
   expect exit_code == 1 and has_logged("something else has changed the file")
-  expect saved_plan() == example.plan() and Stdout.out.contains(`"is_double_sided":true`)
+  expect saved_plan() == example.plan() and plan_in("plan.json.unsaved-1") == after("sld").app.plan
 }
 
 test "a file that's replaced after the last change is reported, even if a later one is undone" {
@@ -142,7 +142,7 @@ test "a file that's replaced after the last change is reported, even if a later 
   })
 
   expect exit_code == 1 and has_logged("something else has changed the file")
-  expect saved_plan() == example.plan() and Stdout.out.contains(`"is_double_sided":false`)
+  expect saved_plan() == example.plan() and plan_in("plan.json.unsaved-1") == after("s").app.plan
 }
 
 fn spare_files() -> List<Text> { Fs.files.keys().filter(name => name != "plan.json").sorted() }

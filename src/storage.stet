@@ -2,6 +2,7 @@
 import io
 import json
 import ./plan { Plan }
+import ./spare
 
 // How this run's latest save went. A run that has only looked at the plan has nothing to lose.
 type LastSave = not_needed | worked | failed
@@ -45,8 +46,13 @@ pub fn Storage.has_file(self) -> Bool { @contents is not none }
 // This doesn't look at the file, so it's quick enough to ask on every frame.
 pub fn Storage.needs_saving(self, plan: Plan) -> Bool { plan != @plan or @last_save is :failed }
 
+fn encode(plan: Plan) -> List<u8> { (json.pretty(json.encode(plan)) + "\n").into_bytes() }
+
+// Writes a plan that couldn't be saved to a new file beside its own, and returns that file's path.
+pub fn set_aside(path: Path, plan: Plan) -> Path { spare.write(path, :unsaved, encode(plan)) }
+
 fn Storage.write(edit self, path: Path, plan: Plan) {
-  encoded = (json.pretty(json.encode(plan)) + "\n").into_bytes()
+  encoded = encode(plan)
   io.update(path, found => {
     if found is some(bytes) {
       if @contents != bytes and @attempt != bytes { fail ChangedElsewhere {} }
