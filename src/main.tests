@@ -171,6 +171,21 @@ test "work that can't be saved goes beside its file, at q and when the terminal 
   expect plan_in("plan.json.unsaved-1") == after("s").app.plan
 }
 
+test "another run that's stuck in a save doesn't take this run's work down with it" {
+  run_as_written()
+  Stdin.after(2s, "s")
+  closed_at = each(2100ms, 3s, 10s)
+  Signals.after(closed_at, :hup)
+  _ = main_with(1s, () => io.update("plan.json", _ => {
+    // By then this run would have been killed.
+    _ = tasks.sleep(closed_at + time_to_stop - 1s)
+    expect io.exists("plan.json.unsaved-1")
+    json.encode(example.plan()).into_bytes()
+  }))
+
+  expect plan_in("plan.json.unsaved-1") == after("s").app.plan
+}
+
 test "a file that's removed after the last change is written again" {
   run_as_written()
   Stdin.after(1s, "s")
