@@ -34,6 +34,7 @@
 - A room is at most 100 m each way. A case has 1 to 12 shelves, 10 to 100 cm wide and 10 to 100 cm apart. Room to grow is at most 90%, and a subject at most 1,000 km.
 - All that's drawn in one go is one step of undo. Undo doesn't outlast the run.
 - A change is saved within about half a second. A file that isn't a valid plan is refused, and one that something else has changed since it was opened isn't overwritten.
+- A save fails if another run's save keeps it waiting for a second.
 - A run that has changed the plan looks at the file again as it ends. If the file has gone it's written again, and if something else has changed it, even another run, that's a failed save.
 - A failed save is shown until the file holds the plan. If the last one fails, the plan is written beside its file, as FILE.unsaved-N, and the error names it. Only if that fails too is the plan printed as JSON. Either way the exit code is 1, unless a signal stopped the run, which then ends by that signal.
 - A signal that comes once the screen has closed is ignored, so that the last save can finish.

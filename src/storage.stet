@@ -51,9 +51,13 @@ fn encode(plan: Plan) -> List<u8> { (json.pretty(json.encode(plan)) + "\n").into
 // Writes a plan that couldn't be saved to a new file beside its own, and returns that file's path.
 pub fn set_aside(path: Path, plan: Plan) -> Path { spare.write(path, :unsaved, encode(plan)) }
 
+// Another run may be stuck in a save. After a signal, this one has to give up while there's still
+// time to set its plan aside.
+const wait_for_turn = 1s
+
 fn Storage.write(edit self, path: Path, plan: Plan) {
   encoded = encode(plan)
-  io.update(path, found => {
+  io.update(path, wait: wait_for_turn, found => {
     if found is some(bytes) {
       if @contents != bytes and @attempt != bytes { fail ChangedElsewhere {} }
       @contents = copy bytes
