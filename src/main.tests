@@ -194,6 +194,77 @@ test "a file that's removed after the last change is written again" {
   expect saved_plan().floor.cases.size == 1
 }
 
+test "the plan as it was opened is kept, by a run that changes it and no other" {
+  run_as_written()
+  Env.arguments = ["--example", "plan.json"]
+  Stdin.after(1s, "q")
+  expect main() == 0 and spare_files() == []
+  opened = copy Fs.files["plan.json"]
+
+  Env.arguments = ["plan.json"]
+  Stdin.after(1s, "jln23")
+  Stdin.after(3s, "q")
+  expect main() == 0 and spare_files() == [] and Log.lines == []
+
+  Stdin.after(1s, "jlc")
+  Stdin.after(3s, "s")
+  Stdin.after(5s, "q")
+  expect main() == 0 and has_logged("plan.json.before-1") and saved_plan().floor.path.is_empty()
+  expect spare_files() == ["plan.json.before-1"] and Fs.files["plan.json.before-1"] == opened
+
+  Env.arguments = ["--print", "plan.json.before-1"]
+  expect main() == 0 and Stdout.out.contains("Shelved: 168.48 m")
+  expect Stdout.out.contains("Overflow: 1.22 m")
+}
+
+test "each run's copy takes the lowest free number" {
+  run_as_written()
+  put_plan(Plan.new())
+  for number in [1, 3] {
+    Fs.files["plan.json.before-{number}"] = "text {number}".into_bytes()
+  }
+
+  for (keys, name) in [("sq", "plan.json.before-2"), ("xq", "plan.json.before-4")] {
+    opened = copy Fs.files["plan.json"]
+    Stdin.after(1s, keys)
+    expect main() == 0 and has_logged(name) and Fs.files.get(name) == opened
+  }
+
+  for number in [1, 3] {
+    expect Fs.files["plan.json.before-{number}"] == "text {number}".bytes
+  }
+}
+
+test "on a disk that stays full, the file is as it was and there's no spare one" {
+  run_as_written()
+  put_plan(example.plan())
+  Fs.free_bytes = 0
+  Stdin.after(1s, "jlc")
+  Stdin.after(3s, "q")
+  expect main_with(2s, () => { expect shows_not_saved() }) == 1 and has_printed_a_plan()
+  expect Fs.files["plan.json"] == json.encode(example.plan()).bytes and spare_files() == []
+  expect not has_logged("as it was opened")
+}
+
+test "the file is left alone until its copy can be written" {
+  run_as_written()
+  put_plan(example.plan())
+  opened = copy Fs.files["plan.json"]
+  if each(true, false) { Fs.free_bytes = 0 } else { Fs.denied = ["plan.json.before-1"] }
+  Stdin.after(1s, "jlc")
+  Stdin.after(5s, "q")
+  exit_code = main_with(3s, () => {
+    expect shows_not_saved() and Fs.files["plan.json"] == opened
+    Fs.free_bytes = 1_000_000
+    Fs.denied = []
+    _ = tasks.sleep(600ms)
+    expect not shows_not_saved()
+  })
+
+  expect exit_code == 0 and saved_plan().floor.path.is_empty()
+  expect spare_files() == ["plan.json.before-1"] and Fs.files["plan.json.before-1"] == opened
+}
+
 // What the librarian, and the rest of the world, can do while the program runs.
 table Event    | keys: Str {
   place_case   | "sl"
