@@ -47,5 +47,8 @@ test "no request to stop cuts a slow save short, whenever it comes" with scenari
       == if is_replaced { example.plan() } else { after("s").app.plan }
     expect plan_in_scene("plan.json.unsaved-1")
       == if is_replaced { after("s").app.plan } else { none }
+    expect read_file_bytes("plan.json.before-1") == opened.bytes
+    expect read_file_bytes("plan.json.before-2") is none
+    expect program.stdout().contains("plan.json.before-1")
   })
 }

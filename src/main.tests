@@ -301,13 +301,16 @@ fn play(events: [Event]) {
   }
 }
 
-test "whatever happens to the file, the librarian's work ends up in it, or beside it, or is printed" (
+test "whatever happens, the plans that were opened and made are in files, or the librarian is told" (
   drawn: List<Event>,
   ending: Ending,
+  had_file: Bool,
 ) {
   run_as_written()
   set_time_limit(120s)
   events = drawn.first_items(12)
+  if had_file { put_plan(Plan.new()) }
+  opened = copy Fs.files.get("plan.json")
 
   // The events begin after a second, by when the program has opened the file.
   for at, event in events {
@@ -324,16 +327,25 @@ test "whatever happens to the file, the librarian's work ends up in it, or besid
   exit_code = main_with(1s, () => play(events))
   expect Signals.exit_signal == ending.signal
   if is_replaced_after(events) { expect saved_plan() == example.plan() }
+  has_copy = Fs.files.has("plan.json.before-1")
+  expect has_logged("as it was opened") == has_copy
+  if has_copy {
+    expect events.has(:place_case) and Fs.files.get("plan.json.before-1") == opened
+  } else if had_file and events.has(:place_case) {
+    expect Fs.files.get("plan.json") == opened or (exit_code == 1 and Fs.free_bytes == 0)
+  }
+
+  others = spare_files().filter(name => name != "plan.json.before-1")
   if exit_code != 1 {
     expect exit_code == if ending is :quit { 0 } else { 130 }
-    expect spare_files() == [] and not has_printed_a_plan()
+    expect others == [] and not has_printed_a_plan()
     if events.has(:place_case) { expect saved_plan() == plan_after(events) }
   } else if Fs.free_bytes == 0 {
-    expect events.has(:place_case) and spare_files() == []
+    expect events.has(:place_case) and others == []
     expect Stdout.out.contains(json.encode(plan_after(events)))
   } else {
     expect events.has(:place_case) and is_replaced_after(events) and not has_printed_a_plan()
-    expect spare_files() == ["plan.json.unsaved-1"] and has_logged("plan.json.unsaved-1")
+    expect others == ["plan.json.unsaved-1"] and has_logged("plan.json.unsaved-1")
     expect plan_in("plan.json.unsaved-1") == plan_after(events)
   }
 }

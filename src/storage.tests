@@ -84,3 +84,35 @@ test "whatever fails, the file holds a whole plan, and the next save works" {
   Disk.restart(Sim.below(9))
   expect on_disk() == numbered(1)
 }
+
+fn has_the_sample() -> Bool {
+  ["plan.json", "plan.json.before-1"].any(name => Fs.files.get(name) == sample.bytes)
+}
+
+test "whatever fails, the plan that was opened is in a file, and it's copied just once" {
+  io.save("plan.json", sample)
+  var storage = Storage.open("plan.json")
+  always(has_the_sample, () => {
+    simulate(() => {
+      for number in 1..=2 {
+        storage.save("plan.json", numbered(u8(number))) catch _ {}
+      }
+    })
+
+    storage.save("plan.json", numbered(3))
+    Disk.restart(Sim.below(9))
+  })
+
+  expect on_disk() == numbered(3)
+  expect Fs.files.keys().filter(name => name.starts_with("plan.json.")) == ["plan.json.before-1"]
+}
+
+test "a power cut at any point leaves the plan that was opened, and no half of a copy" {
+  io.save("plan.json", sample)
+  var storage = Storage.open("plan.json")
+  Disk.power_loss_after = each(0..16)
+  storage.save("plan.json", numbered(1)) catch _ {}
+  Disk.restart(each(0..10))
+  expect has_the_sample()
+  if Fs.files.get("plan.json.before-1") is some(kept) { expect kept == sample.bytes }
+}
