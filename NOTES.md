@@ -1,7 +1,7 @@
 # Notes
 
 ## Open questions
-- **Should the plan as it was opened be kept?** Here every change is saved over it, and undo ends with the run. So `c` on the path's start and then `q` loses the path for good.
+- **Should a run that changes nothing speak up if something else replaces or removes its file?** Here it doesn't. It makes no copy, so the plan that it opened may then be in no file.
 
 ## Rules that must always hold
 1. Subjects stay in the order that I listed them, and no two share the same stretch of shelf.
@@ -10,7 +10,7 @@
 4. Children's books never go above the height that I chose.
 5. Every shelf keeps the room to grow that I asked for.
 6. Every leap is marked, and every row has a sign that says what is really on it, and where those subjects really continue.
-7. My plan is never lost or overwritten without my being told.
+7. My plan is never lost or overwritten without my being told. However a run ends, short of being killed outright, the plan that I opened and the plan that I made are each in a file, or I'm told why not.
 8. Every jump back along a row, by the rule below, is a break, and nothing else is called backwards.
 9. Writing a spare file never replaces anything that's already there. The program never removes one, and never leaves half of one.
 
@@ -36,6 +36,8 @@
 - A change is saved within about half a second. A file that isn't a valid plan is refused, and one that something else has changed since it was opened isn't overwritten.
 - A save fails if another run's save keeps it waiting for a second.
 - A run that has changed the plan looks at the file again as it ends. If the file has gone it's written again, and if something else has changed it, even another run, that's a failed save.
+- Before a run first saves over the file that it opened, it keeps the exact contents that it opened as FILE.before-N. It does so even if something else has since changed or removed the file. It makes one such copy at most, and none if there was no file or it has nothing to save.
+- If that copy can't be written, that's a failed save, and the plan's file is left alone. A run that made a copy names it on standard error as it ends, and says if something else has changed or removed it.
 - A failed save is shown until the file holds the plan. If the last one fails, the plan is written beside its file, as FILE.unsaved-N, and the error names it. Only if that fails too is the plan printed as JSON. Either way the exit code is 1, unless a signal stopped the run, which then ends by that signal.
 - A signal that comes once the screen has closed is ignored, so that the last save can finish.
 - A spare file takes the lowest number from 1 whose name is free, and opens as an ordinary plan. It goes beside the name that was given, even if that's a link, and has the permissions of any new file.

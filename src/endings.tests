@@ -49,6 +49,6 @@ test "no request to stop cuts a slow save short, whenever it comes" with scenari
       == if is_replaced { after("s").app.plan } else { none }
     expect read_file_bytes("plan.json.before-1") == opened.bytes
     expect read_file_bytes("plan.json.before-2") is none
-    expect program.stdout().contains("plan.json.before-1")
+    expect program.stderr().contains("plan.json.before-1")
   })
 }

@@ -14,6 +14,7 @@ import ./app { App }
 import ./example
 import ./layout { Layout }
 import ./signs
+import ./spare { Spare }
 import ./storage { Storage }
 import ./view
 
@@ -36,6 +37,8 @@ type Failure { message: LogLine }
 data Paths { plan: Path, signs: Path }
 
 type State { app: App, storage: Storage }
+
+fn tell(message: LogLine) { Log.line("shelf-flow: {message}") }
 
 // The librarian can carry on after a failure, and the save is tried again.
 fn autosave(path: Path, edit state: State) {
@@ -84,31 +87,46 @@ fn run_on_screen(paths: Paths, edit state: State) -> ui.Ending {
   ending
 }
 
-// Fails, and says where the plan is, if it can't be put in its own file.
-fn last_save(path: Path, edit state: State) {
+// If the plan can't be put in its own file, this says where it is instead, and returns false.
+fn last_save(path: Path, edit state: State) -> Bool {
   state.storage.save(path, state.app.plan) catch e {
-    spare = storage.set_aside(path, state.app.plan) catch spare_error {
+    unsaved = storage.set_aside(path, state.app.plan) catch second {
       Console.print(json.encode(state.app.plan))
-      fail Failure { message: "can't save the plan, so it's printed above: {e}; {spare_error}" }
+      tell("can't save the plan, so it's printed above: {e}; {second}")
+      return false
     }
 
-    fail Failure { message: "can't save the plan, so it's in {spare.display()}: {e}" }
+    tell("can't save the plan, so it's in {unsaved.display()}: {e}")
+    return false
+  }
+
+  true
+}
+
+fn name_copy(original: Spare) {
+  name = (original.path else return).display()
+
+  // A file that can't be looked at just now is taken to be as this run left it.
+  is_on_disk = original.is_on_disk() catch _ { original.is_written }
+  if is_on_disk {
+    tell("the plan as it was opened is in {name}")
+  } else if original.is_written {
+    tell("the plan as it was opened was in {name}, which something else has changed or removed")
   }
 }
 
 fn edit_plan(paths: Paths, take state: State) -> u8 {
-  // The screen still gets these signals. One that comes after it has closed would kill the last
-  // save.
-  ending = sockets.ignore_signals([:term, :int, :hup, :quit], () => {
-    how = run_on_screen(paths, edit state)
-    last_save(paths.plan, edit state)
-    how
+  // The screen still gets these signals, but one that comes later mustn't kill the last save.
+  sockets.ignore_signals([:term, :int, :hup, :quit], () => {
+    ending = run_on_screen(paths, edit state)
+    is_saved = last_save(paths.plan, edit state)
+    if state.storage.original is some(original) { name_copy(original) }
+    match ending {
+      _ if not is_saved => 1
+      :quit => 0
+      :interrupted => 130  // as a shell reports Ctrl-C
+    }
   })
-
-  match ending {
-    :quit => 0
-    :interrupted => 130  // as a shell reports Ctrl-C
-  }
 }
 
 fn run(options: Options) -> u8 {
@@ -143,5 +161,8 @@ fn run(options: Options) -> u8 {
 
 fn main() -> u8 {
   options = cli.read<Options>("shelf-flow") catch e { return cli.report(e) }
-  run(options) catch failure { io.report(1, "shelf-flow: {failure.message}") }
+  run(options) catch failure {
+    tell(failure.message)
+    1
+  }
 }

@@ -265,6 +265,17 @@ test "the file is left alone until its copy can be written" {
   expect spare_files() == ["plan.json.before-1"] and Fs.files["plan.json.before-1"] == opened
 }
 
+test "a copy that something else removes is reported, and not made again" {
+  run_as_written()
+  put_plan(Plan.new())
+  Stdin.after(1s, "s")
+  Stdin.after(3s, "ldq")
+  expect main_with(2s, () => _ = Fs.files.swap_remove("plan.json.before-1")) == 0
+  expect has_logged("plan.json.before-1")
+    and has_logged("changed or removed")
+    and spare_files() == []
+}
+
 // What the librarian, and the rest of the world, can do while the program runs.
 table Event    | keys: Str {
   place_case   | "sl"

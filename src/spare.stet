@@ -1,18 +1,50 @@
-// Writes spare files beside the plan's own, with names such as branch.json.unsaved-1.
+// Writes spare files beside the plan's own, with names such as branch.json.before-1.
 import io
 
-pub type Kind = unsaved
+pub type Kind =
+  | before   // The plan's file as it was opened.
+  | unsaved  // A plan that couldn't be saved.
 
-// Takes the lowest number whose name is free, and returns the new file's path.
-pub fn write(beside: Path, kind: Kind, contents: [u8]) -> Path {
-  // It can't replace or remove anything, or leave part of a file.
-  claim never uses files except [io.save_new]
+// One spare file, which may take several tries to write.
+pub type Spare {
+  kind: Kind,
+  // The screen copies its state for every key, so this is shared.
+  contents: Frozen<List<u8>>,
+  // The last name that was tried. A try that fails may still have made the file.
+  pub readonly path: Path? = none,
+  pub readonly is_written: Bool = false,
+}
 
+pub fn Spare.new(kind: Kind, take contents: List<u8>) -> Spare {
+  Spare { kind, contents: Frozen.of(contents) }
+}
+
+pub fn Spare.is_on_disk(self) -> Bool {
+  @path is some(path) and io.stat(path)?.kind == :file and io.read(path) == @contents.value
+}
+
+// Takes the lowest number whose name is free.
+fn Spare.create(edit self, beside: Path) {
   var number = 0
   loop {
     number += 1
-    path: Path = "{beside}.{kind.name}-{number}"
-    io.save_new(path, contents) catch io.Error { reason: :exists, .. } { continue }
-    return path
+    path: Path = "{beside}.{@kind.name}-{number}"
+    if io.exists(path) { continue }
+    @path = path
+    io.save_new(path, @contents.value) catch io.Error { reason: :exists, .. } { continue }
+    return
   }
+}
+
+// Returns the file's path. However often this is called, it makes only one file.
+pub fn Spare.write(edit self, beside: Path) -> Path {
+  // It can't replace or remove anything, or leave part of a file.
+  claim never uses files except [files.read, io.save_new, io.sync_parent]
+
+  if not @is_written {
+    if @is_on_disk() { io.sync_parent(beside) } else { @create(beside) }
+    @is_written = true
+  }
+
+  @path else panic("a spare file that's written has a name")
 }

@@ -2,7 +2,7 @@
 import io
 import json
 import ./plan { Plan }
-import ./spare
+import ./spare { Spare }
 
 // How this run's latest save went. A run that has only looked at the plan has nothing to lose.
 type LastSave = not_needed | worked | failed
@@ -16,6 +16,8 @@ pub type Storage {
   // A save that fails may still have reached the file.
   attempt: List<u8>? = none,
   last_save: LastSave = :not_needed,
+  // The file as it was opened, or none if there was no file. It's written before the first save.
+  pub readonly original: Spare? = none,
 }
 
 pub data ChangedElsewhere {}
@@ -31,7 +33,11 @@ fn contents_of(path: Path) -> List<u8>? {
 // A missing file is an empty plan.
 pub fn Storage.open(path: Path) -> Storage {
   contents = contents_of(path) else return Storage { plan: Plan.new(), contents: none }
-  Storage { plan: json.decode_saved<Plan>(contents), contents }
+  Storage {
+    plan: json.decode_saved<Plan>(contents),
+    contents,
+    original: Spare.new(:before, contents),
+  }
 }
 
 // Only an ordinary file is read, since reading a printer or a pipe could wait for ever.
@@ -49,13 +55,18 @@ pub fn Storage.needs_saving(self, plan: Plan) -> Bool { plan != @plan or @last_s
 fn encode(plan: Plan) -> List<u8> { (json.pretty(json.encode(plan)) + "\n").into_bytes() }
 
 // Writes a plan that couldn't be saved to a new file beside its own, and returns that file's path.
-pub fn set_aside(path: Path, plan: Plan) -> Path { spare.write(path, :unsaved, encode(plan)) }
+pub fn set_aside(path: Path, plan: Plan) -> Path {
+  var unsaved = Spare.new(:unsaved, encode(plan))
+  unsaved.write(path)
+}
 
 // Another run may be stuck in a save. After a signal, this one has to give up while there's still
 // time to set its plan aside.
 const wait_for_turn = 1s
 
 fn Storage.write(edit self, path: Path, plan: Plan) {
+  if edit @original is some(original) { _ = original.write(path) }
+
   encoded = encode(plan)
   io.update(path, wait: wait_for_turn, found => {
     if found is some(bytes) {
@@ -67,7 +78,9 @@ fn Storage.write(edit self, path: Path, plan: Plan) {
     copy encoded
   })
 
-  self = Storage { plan, contents: encoded }
+  @plan = plan
+  @contents = encoded
+  @attempt = none
 }
 
 // Makes sure that this run's work is in the file, which may have been replaced or removed since the

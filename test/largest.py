@@ -27,7 +27,8 @@ path = [square for pair in zip(aisles, reversed(aisles)) for square in pair][: l
 subjects = [{"name": f"Subject {n}", "length": 1000} for n in range(10_000)]
 floor = {"room": {"width": SIDE, "depth": SIDE}, "cases": cases, "path": path}
 with open("plan.json", "w") as file:
-    json.dump({"floor": floor, "subjects": subjects}, file)
+    opened = json.dumps({"floor": floor, "subjects": subjects})
+    file.write(opened)
 
 
 def check_printout(text, faces):
@@ -64,3 +65,5 @@ with open("signs.txt", encoding="utf-8") as file:
     check_printout(file.read(), faces - 2)
 with open("plan.json") as file:
     assert len(json.load(file)["floor"]["cases"]) == len(cases) - 1
+with open("plan.json.before-1") as file:
+    assert file.read() == opened

@@ -59,5 +59,6 @@ os.close(keyboard)
 assert program.wait() == -signal.SIGHUP
 
 assert plan.read_text() == empty_room(4)
+assert (plans / "branch.json.before-1").read_text() == empty_room(3)
 assert len(json.loads((plans / "branch.json.unsaved-2").read_text())["floor"]["cases"]) == 1
 assert os.listdir("elsewhere") == []
