@@ -28,6 +28,9 @@ data Options {
 
 Options is cli.Cli { file as "FILE" }
 
+// The limits can't say which files it changes, so this says how. Nothing removes or renames one.
+claim never uses files except [files.read, io.update, io.save, Spare.write]
+
 // How long the program has to finish after a signal such as SIGTERM.
 const time_to_stop = 5s
 const save_interval = 500ms

@@ -25,6 +25,8 @@ pub fn Spare.is_on_disk(self) -> Bool {
 
 // Takes the lowest number whose name is free.
 fn Spare.create(edit self, beside: Path) {
+  claim if succeeds { io.save_new returned _ }
+
   var number = 0
   loop {
     number += 1
@@ -40,6 +42,12 @@ fn Spare.create(edit self, beside: Path) {
 pub fn Spare.write(edit self, beside: Path) -> Path {
   // It can't replace or remove anything, or leave part of a file.
   claim never uses files except [files.read, io.save_new, io.sync_parent]
+  claim if succeeds { @is_written }
+  claim if succeeds and not old @is_written {
+    io.save_new returned _ or Spare.is_on_disk returned true
+  }
+
+  claim if old @is_written { io.save_new never called }
 
   if not @is_written {
     if @is_on_disk() { io.sync_parent(beside) } else { @create(beside) }

@@ -65,6 +65,9 @@ pub fn set_aside(path: Path, plan: Plan) -> Path {
 const wait_for_turn = 1s
 
 fn Storage.write(edit self, path: Path, plan: Plan) {
+  // A file that was opened is never saved over until its copy has been written.
+  claim before io.update { (old @original) is none or Spare.write returned _ }
+
   if edit @original is some(original) { _ = original.write(path) }
 
   encoded = encode(plan)
