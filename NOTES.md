@@ -26,7 +26,7 @@
 - Cases with a gap between them are separate rows, and passing them from right to left is no break.
 - For each face that holds books, look at the two faces that were filled just before it, and take the later of those that are in its own row. If that one is anywhere to its right, the row runs backwards at this face. If the walk there is a leap too, only the leap is marked. If a leap starts there, its `!` hides the `?` on the map, and `n` still visits both.
 - Rows are numbered in the order that the path reaches them, so the numbers can change with the path. The map leaves out the numbers of rows that are off the path, and those above 99.
-- If any of the front view's labels doesn't fit in full, they're all shortened to the row's number and the direction's capital initial, as in "3N".
+- If any of the front view's labels doesn't fit in full, they're all shortened to the row's number and the direction's capital initial, as in "3N". One that still doesn't fit is cut short, which in 80 columns takes four faces and a row number above 9,999.
 - Each row has one sign, for its left end, even if it has no books. It counts cases from that end.
 - "From row" and "continues in row" name the rows of the subject's books just before and just after. A subject that leaves a row and comes back has a line for each part, in shelf order.
 - A case that's put on the path leaves a gap in the path. A new case copies the last one that was placed or changed.
