@@ -34,7 +34,7 @@
 - A room is at most 100 m each way. A case has 1 to 12 shelves, 10 to 100 cm wide and 10 to 100 cm apart. Room to grow is at most 90%, and a subject at most 1,000 km.
 - All that's drawn in one go is one step of undo. Undo doesn't outlast the run.
 - A change is saved within about half a second. A file that isn't a valid plan is refused, and one that something else has changed since it was opened isn't overwritten.
-- A save fails if another run's save keeps it waiting for a second.
+- A save fails if another run's save keeps it waiting for a quarter of a second.
 - A run that has changed the plan looks at the file again as it ends. If the file has gone it's written again, and if something else has changed it, even another run, that's a failed save.
 - Before a run first saves over the file that it opened, it keeps the exact contents that it opened as FILE.before-N. It does so even if something else has since changed or removed the file. It makes one such copy at most, and none if there was no file or it has nothing to save.
 - If that copy can't be written, that's a failed save, and the plan's file is left alone. A run that made a copy names it on standard error as it ends, and says if something else has changed or removed it.

@@ -186,6 +186,19 @@ test "another run that's stuck in a save doesn't take this run's work down with 
   expect plan_in("plan.json.unsaved-1") == after("s").app.plan
 }
 
+test "keys still work promptly while another run is stuck in a save" {
+  run_as_written()
+  Stdin.after(2s, "s")
+  Stdin.after(6s, "ldq")
+  exit_code = main_with(1s, () => io.update("plan.json", _ => {
+    _ = tasks.sleep(6s)
+    expect plan_in("plan.json.unsaved-1") == after("sld").app.plan
+    json.encode(example.plan()).into_bytes()
+  }))
+
+  expect exit_code == 1
+}
+
 test "a file that's removed after the last change is written again" {
   run_as_written()
   Stdin.after(1s, "s")

@@ -60,9 +60,9 @@ pub fn set_aside(path: Path, plan: Plan) -> Path {
   unsaved.write(path)
 }
 
-// Another run may be stuck in a save. After a signal, this one has to give up while there's still
-// time to set its plan aside.
-const wait_for_turn = 1s
+// Another run may be stuck in a save. This one has to give up well before its next try is due, or
+// the screen would freeze, and a signal would leave it no time to set its plan aside.
+const wait_for_turn = 250ms
 
 fn Storage.write(edit self, path: Path, plan: Plan) {
   // A file that was opened is never saved over until its copy has been written.
