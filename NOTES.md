@@ -1,26 +1,35 @@
 # Notes
 
 ## Open questions
-- **Should a run that changes nothing speak up if something else replaces or removes its file?** Here it doesn't. It makes no copy, so the plan that it opened may then be in no file.
+None.
 
 ## Rules that must always hold
 1. Subjects stay in the order that I listed them, and no two share the same stretch of shelf.
 2. Each case fills from left to right as seen from its front, whichever way I drew the path past it.
-3. Every centimetre of the collection is either on a shelf or reported as overflow, and nothing overflows while there's a shelf further on that could take it. No subject goes past a shelf that could take more of it.
+3. Every centimetre of the collection is either on a shelf or reported as overflow. No subject goes past a shelf that could take more of it, or overflows while there's one further on, unless rule 10 keeps it off that shelf.
 4. Children's books never go above the height that I chose.
 5. Every shelf keeps the room to grow that I asked for.
 6. Every leap is marked, and every row has a sign that says what is really on it, and where those subjects really continue.
 7. My plan is never lost or overwritten without my being told. However a run ends, short of being killed outright, the plan that I opened and the plan that I made are each in a file, or I'm told why not.
 8. Every jump back along a row, by the rule below, is a break, and nothing else is called backwards.
 9. Writing a spare file never replaces anything that's already there. The program never removes one, and never leaves half of one.
+10. No book of a subject, or of a later one, stands before the place where I told it to start. No earlier subject's book stands on or after a working pin's face.
+11. A plan with no starts or pins gives the same answers as it did before there were any.
 
 ## Other rules
-- A face fills from its top shelf down, and is finished before the next one starts. A subject starts right after the one before it, on the same shelf.
+- A face fills from its top shelf down, and is finished before the next one starts. A subject that goes straight on starts right after the one before it, on the same shelf. That's the default, in older plans too.
+- "New shelf" goes on to the first empty shelf, "new case" to the top of the first empty face, and "new row" to the top of the first face whose whole row is empty. Each looks along the path from where pouring has got to, never back, and only the books of earlier subjects count.
+- Shelves that a start or a pin skips stay empty, even if its subject has no books. If there's no place for a start before the next working pin or the path's end, that subject and those after it overflow, up to that pin's subject.
+- Pins are taken in the subjects' order. One works if its face is on the path, and takes its turn after the face of every earlier working pin. Otherwise it's ignored but kept, and its subject uses its start.
+- A subject with a working pin starts at the top of that face, whatever its start. What doesn't fit before that face overflows, even if later shelves are free.
+- What's unused before a pin is all the empty shelf, besides room to grow, back to the previous working pin or the path's start.
+- A pin moves and turns with its case. Removing the case, or that side of it, clears the pin in the same step of undo, and says whose it was. Editing or reordering a subject keeps its start and its pin.
+- While any pin is ignored, the Floor and Subjects pages warn of it. The printout then ends with a line for each, in the subjects' order, which says that it's off the path, or else out of order.
 - A face takes its turn when the path first passes it on the left hand. One that's only ever passed on the right takes its turn when it's first passed.
 - Faces that look onto one square take their turns clockwise from behind the walker. Those before the way out are on the left hand, which at a dead end is all of them. A step by itself counts as heading east.
 - Room to grow is one share of every shelf, left empty at its right end, and isn't set for each subject. It's rounded up to a whole centimetre on each shelf, and starts at 20%.
 - The bottom shelf is 10 cm above the floor. The children's height is measured to the top of a shelf's opening, and starts at 130 cm.
-- High shelves that children's books pass over stay empty, even if a later subject overflows. If children's books overflow, the next subject still carries on from the last book that was shelved.
+- High shelves that children's books pass over stay empty, even if a later subject overflows. If children's books overflow, the next subject still carries on from the last book that was shelved, or from a start or a pin that's further on.
 - A leap is a walk around the cases that's longer than the chosen distance, between the fronts of two consecutive faces that hold books. That distance starts at 4 m. Having no way to walk between them counts as a leap.
 - A double-sided run of cases is two rows, each with its own sign.
 - Cases with a gap between them are separate rows, and passing them from right to left is no break.
@@ -33,8 +42,9 @@
 - The room can't shrink past a case or the path.
 - A room is at most 100 m each way. A case has 1 to 12 shelves, 10 to 100 cm wide and 10 to 100 cm apart. Room to grow is at most 90%, and a subject at most 1,000 km.
 - All that's drawn in one go is one step of undo. Undo doesn't outlast the run.
-- A change is saved within about half a second. A file that isn't a valid plan is refused, and one that something else has changed since it was opened isn't overwritten.
+- A change is saved within about half a second. A file that isn't a valid plan, such as one with a pin on a face that doesn't exist, is refused, and one that something else has changed since it was opened isn't overwritten.
 - A save fails if another run's save keeps it waiting for a quarter of a second.
+- A run that changes nothing makes no copy, and says nothing if something else replaces or removes its file.
 - A run that has changed the plan looks at the file again as it ends. If the file has gone it's written again, and if something else has changed it, even another run, that's a failed save.
 - Before a run first saves over the file that it opened, it keeps the exact contents that it opened as FILE.before-N. It does so even if something else has since changed or removed the file. It makes one such copy at most, and none if there was no file or it has nothing to save.
 - If that copy can't be written, that's a failed save, and the plan's file is left alone. A run that made a copy names it on standard error as it ends, and says if something else has changed or removed it.
