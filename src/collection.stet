@@ -27,4 +27,17 @@ fn is_printable_name(text: Str) -> Bool {
   not unicode.trim(text).is_empty() and text.chars.all(char => not char.is_unsafe_to_print())
 }
 
-pub data Subject { name: SubjectName, length: Length, is_childrens: Bool = false }
+// Where a subject begins, after the one before it.
+pub table Start | title: Str {
+  straight_on   | "straight on"
+  new_shelf     | "new shelf"
+  new_case      | "new case"
+  new_row       | "new row"
+}
+
+pub data Subject {
+  name: SubjectName,
+  length: Length,
+  is_childrens: Bool = false,
+  start: Start = :straight_on,
+}

@@ -98,7 +98,7 @@ fn empty_bays(plan: Plan) -> List<Bay> {
 }
 
 fn shelf_at(shelving: Shelving, level: Size) -> Shelf {
-  Shelf { width: shelving.width, top: shelving.top_of(level) }
+  Shelf { width: shelving.width, top: shelving.top_of(level), level }
 }
 
 // One shelf of the bay that has this turn on the path.
@@ -107,15 +107,16 @@ data Place { turn: Size, level: Size }
 // The shelves in the order that they fill, and where each one is.
 data Line { shelves: List<Shelf> = [], places: List<Place> = [] }
 
-fn line_up(bays: [Bay]) -> Line {
+fn line_up(bays: [Bay], row_of: Map<Face, Size>) -> Line {
   claim is_true_to_bays(result, bays)
   claim run_forward(result.places)
   claim has_every_shelf(result.places, bays)
 
   var line = Line {}
   for turn, bay in bays {
+    row = row_of.get(bay.face) else panic("every face has a row")
     for level in 0..bay.shelving.shelves {
-      line.shelves.push(shelf_at(bay.shelving, level))
+      line.shelves.push(Shelf { ..shelf_at(bay.shelving, level), row })
       line.places.push(Place { turn, level })
     }
   }
@@ -193,15 +194,15 @@ pub fn Layout.of(plan: Plan) -> Layout {
   }
 
   var bays = empty_bays(plan)
-  line = line_up(bays)
+  turn_of = index_bays(bays)
+  all_rows = rows.find(plan.floor, turn_of)
+  row_of = index_rows(all_rows)
+  line = line_up(bays, row_of)
   placements = pour.pour(line.shelves, plan.subjects, plan.settings)
   shelve(edit bays, line.places, placements)
   proof no_gap_is_left(bays, line.places, placements)
   proof no_shelf_is_wasted(bays, line, placements, plan)
 
-  turn_of = index_bays(bays)
-  all_rows = rows.find(plan.floor, turn_of)
-  row_of = index_rows(all_rows)
   rows_of_subject = rows_by_subject(bays, row_of, plan.subjects.size)
   sequence = bays.filter_map(bay => if bay.stretches.is_empty() { none } else { bay.face })
   Layout {

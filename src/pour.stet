@@ -1,11 +1,11 @@
 // Pours the subjects through a line of shelves, in order.
-import ./collection { Length, Subject }
+import ./collection { Length, Start, Subject }
 import ./floor { ShelfWidth }
 import ./settings { Settings }
 
 // `top` is the height of the top of the shelf's opening, which is as high as a book on it can
-// reach.
-pub data Shelf { width: ShelfWidth, top: Int }
+// reach. Level 0 is the top shelf of a face, and `row` is the row that the face is in.
+pub data Shelf { width: ShelfWidth, top: Int, level: Size = 0, row: Size = 0 }
 
 // A point in the line of shelves. `offset` is in centimetres from the shelf's left end, as seen
 // from the front.
@@ -180,6 +180,24 @@ fn pour_subject(shelves: [Shelf], subject: Subject, settings: Settings, from: Sp
   Placement { pieces, overflow: left, reached }
 }
 
+// Whether an empty shelf, with no books after it, is the kind of place that this start asks for.
+fn Shelf.can_begin(self, start: Start, used_rows: Set<Size>) -> Bool {
+  match start {
+    :straight_on | :new_shelf => true
+    :new_case => @level == 0
+    :new_row => @level == 0 and not used_rows.has(@row)
+  }
+}
+
+// Returns where a subject with this start begins. If there's no such place, that's the end of the
+// shelves, so that it overflows and so do those after it.
+fn go_on(shelves: [Shelf], start: Start, used_rows: Set<Size>, reached: Spot) -> Spot {
+  if start is :straight_on { return reached }
+  var index = if reached.offset == 0 { reached.shelf } else { reached.shelf + 1 }
+  while index < shelves.size and not shelves[index].can_begin(start, used_rows) { index += 1 }
+  Spot { shelf: index, offset: 0 }
+}
+
 const first_spot = Spot { shelf: 0, offset: 0 }
 
 // Where the subject at this position carries on from.
@@ -228,14 +246,16 @@ pub fn pour(shelves: [Shelf], subjects: [Subject], settings: Settings) -> List<P
   claim follow_on(result)
   claim waste_nothing(result, shelves, subjects, settings)
 
-  var placements = List<Placement>(), reached = first_spot
+  var placements = List<Placement>(), reached = first_spot, used_rows = Set<Size>()
   for subject in subjects {
     invariant reached == (placements.last()?.reached else first_spot)
     invariant every placement in placements {
       every piece in placement.pieces { ends_by(piece, reached) }
     }
 
-    placement = pour_subject(shelves, subject, settings, reached)
+    from = go_on(shelves, subject.start, used_rows, reached)
+    placement = pour_subject(shelves, subject, settings, from)
+    for piece in placement.pieces { used_rows.add(shelves[piece.shelf].row) }
     reached = placement.reached
     placements.push(placement)
   }

@@ -1,8 +1,9 @@
 // Builds floors for tests from little pictures.
 import random
-import ./collection { Length, Subject, SubjectName }
+import ./collection { Length, Start, Subject, SubjectName }
 import ./floor { Case, Floor, Shelving }
 import ./grid { Direction, Room, RoomSide, Square }
+import ./layout { Layout }
 import ./plan { Plan }
 import ./settings { GrowthPercent, Settings }
 
@@ -110,6 +111,40 @@ pub fn furnished(seed: u64) -> Plan {
   }
 
   Plan { floor, subjects, settings }
+}
+
+// A furnished floor, with more and smaller subjects that are told where to start.
+pub fn directed(seed: u64) -> Plan {
+  var plan = furnished(seed), rng = random.new(~seed)
+  plan.subjects = List.filled_by(1 + rng.below(9), at => Subject {
+    name: "Subject {at}",
+    length: Length(rng.below([1, 20, 60, 150][rng.below(4)])),
+    is_childrens: rng.below(3) == 0,
+    start: Start.all[rng.below(4)],
+  })
+
+  plan
+}
+
+// Two rows of three cases along one wall, with subjects of these lengths that are named A, B and C.
+pub fn two_rows(lengths: [Length]) -> Plan {
+  var floor = sketch(["vvv.vvv.", "........", "........", "........"])
+  walk(edit floor, 0, 1, "eeeeee")
+  plan_of(floor, List.filled_by(lengths.size, at => (["A", "B", "C"][at], lengths[at])))
+}
+
+// Says where a subject's first book is. Shelves are counted from the top.
+pub fn beginning(plan: Plan, subject: Size) -> Text {
+  for bay in Layout.of(plan).bays {
+    first = bay.stretches.first_where(stretch => stretch.subject == subject) else continue
+    return "shelf {first.level + 1} at {bay.face.square.label()}"
+  }
+
+  "nowhere"
+}
+
+pub fn overflows(plan: Plan) -> List<Int> {
+  Layout.of(plan).placements.map(placement => Int(placement.overflow))
 }
 
 fn any_direction(edit rng: random.Rng) -> Direction { Direction.all[rng.below(4)] }
