@@ -1,6 +1,6 @@
 // What's typed into a dialog, and how it's read. A number's range is checked here.
 import unicode
-import ./collection { Subject, SubjectName, max_length, metres, parse_metres }
+import ./collection { Start, Subject, SubjectName, max_length, metres, parse_metres }
 import ./floor { Shelving, max_shelf_width, max_shelves, max_spacing, min_shelf_width, min_spacing }
 import ./grid { Room, max_room_side }
 import ./settings { Settings, max_growth_percent, max_height, max_walk }
@@ -16,8 +16,9 @@ pub data Form {
   purpose: Purpose,
   title: Text,
   fields: List<Field>,
-  // Only a subject's form has this checkbox.
+  // Only a subject's form has this checkbox and this choice.
   is_childrens: Bool? = none,
+  start: Start? = none,
   mistake: Mistake? = none,
 }
 
@@ -41,6 +42,7 @@ pub fn Form.for_new_subject() -> Form {
     title: "New subject",
     fields: subject_fields("", ""),
     is_childrens: false,
+    start: :straight_on,
   }
 }
 
@@ -50,6 +52,7 @@ pub fn Form.for_subject(subject: Subject) -> Form {
     title: "Subject",
     fields: subject_fields(subject.name, metres(subject.length)),
     is_childrens: subject.is_childrens,
+    start: subject.start,
   }
 }
 
@@ -61,7 +64,8 @@ pub fn Form.subject(self) -> Subject {
     message: "Type metres from 0 to {metres(max_length)}, with two decimals at most, as in 12.5.",
   }
 
-  Subject { name, length, is_childrens: @is_childrens == true }
+  start = @start else panic("a subject's form has a start")
+  Subject { name, length, is_childrens: @is_childrens == true, start }
 }
 
 pub fn Form.for_shelving(shelving: Shelving) -> Form {

@@ -2,8 +2,19 @@
 import extra/term_ui as ui
 import extra/tui { Style }
 import ./app { App }
+import ./collection { Start }
 import ./form { Form }
 import ./palette
+
+fn start_choice(edit start: Start) {
+  var chosen: Size = Int(start)
+  ui.row(gap: 1, () => {
+    ui.label("Start ← →")
+    ui.tabs("start", Start.all.map(choice => choice.title), edit chosen)
+  })
+
+  start = Start.all[chosen]
+}
 
 // Returns true when Enter is pressed in one of them.
 fn inputs(edit form: Form) -> Bool {
@@ -19,6 +30,7 @@ fn inputs(edit form: Form) -> Bool {
     ui.checkbox("childrens", "Children's books (Space)", edit is_childrens)
   }
 
+  if edit form.start is some(start) { start_choice(edit start) }
   is_entered
 }
 

@@ -4,7 +4,8 @@ import ./app { App }
 import ./plan { Plan }
 import ./view
 
-pub data Librarian { app: App, session: ui.Session, screen: Text = "" }
+// `highlighted` is the part of the screen that's in reverse video.
+pub data Librarian { app: App, session: ui.Session, screen: Text = "", highlighted: Text = "" }
 
 pub fn Librarian.new(take plan: Plan = Plan.new(), size: (Int, Int) = (80, 24)) -> Librarian {
   var librarian = Librarian { app: App.new(plan), session: ui.Session.new(size) }
@@ -16,6 +17,7 @@ pub fn Librarian.press(edit self, keys: Str) {
   @session.send_keys(keys, uses_alt: false)
   frame = @session.render((edit provider) => with ui.View = edit provider { view.show(edit @app) })
   @screen = frame.text()
+  @highlighted = ui.highlighted_text(frame)
 }
 
 pub fn Librarian.line_with(self, text: Str) -> Text {

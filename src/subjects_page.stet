@@ -5,13 +5,15 @@ import ./collection { metres }
 import ./palette
 import ./rows
 
+// The later columns take only the room that they need, which leaves the rest for the names.
 const columns = [
   ui.TableColumn { title: "", width: :fixed(3) },
   ui.TableColumn { title: "Subject" },
-  ui.TableColumn { title: "", width: :fixed(10) },
-  ui.TableColumn { title: "Fills", width: :fixed(10), align: :right },
-  ui.TableColumn { title: "Rows", width: :fixed(12), align: :right },
-  ui.TableColumn { title: "Overflow", width: :fixed(10), align: :right },
+  ui.TableColumn { title: "", width: :at_most(10) },
+  ui.TableColumn { title: "Start", width: :fit },
+  ui.TableColumn { title: "Fills", width: :at_most(10), align: :right },
+  ui.TableColumn { title: "Rows", width: :at_most(12), align: :right },
+  ui.TableColumn { title: "Overflow", width: :at_most(10), align: :right },
 ]
 
 fn cell(app: App, at: Size, column: Size) {
@@ -21,8 +23,9 @@ fn cell(app: App, at: Size, column: Size) {
     0 => ui.label(" {palette.letter(at)} ", style: palette.style(at))
     1 => ui.label(subject.name)
     2 => ui.label(if subject.is_childrens { "children's" } else { "" })
-    3 => ui.label("{metres(subject.length)} m", align: :right)
-    4 => ui.label(rows.numbers(app.layout.rows_of_subject[at]), align: :right)
+    3 => ui.label(if subject.start is :straight_on { "" } else { subject.start.title })
+    4 => ui.label("{metres(subject.length)} m", align: :right)
+    5 => ui.label(rows.numbers(app.layout.rows_of_subject[at]), align: :right)
     else => if overflow > 0 {
       ui.label("{metres(overflow)} m", style: palette.trouble, align: :right)
     }

@@ -1,6 +1,9 @@
+import ./collection { Start }
 import ./librarian { Librarian, after }
 
 const up = "\x1b[A"
+const right = "\x1b[C"
+const left = "\x1b[D"
 
 fn listed(librarian: Librarian) -> Text {
   librarian.app.plan.subjects.map(subject => "{subject.name}={subject.length}").join(" ")
@@ -46,4 +49,28 @@ test "subjects are moved as far as the ends of the list" {
 test "subjects are removed until there are none" {
   expect listed(after("2aA\r1\raB\r2\rx")) == "A=100"
   expect listed(after("2aA\r1\raB\r2\rxxxe[")) == ""
+}
+
+test "a start is chosen in the form, and shown in the list" {
+  steps = each(0..4)
+  librarian = after("2aArt\t1\t\t{right.repeat(steps)}\r")
+  expect librarian.app.plan.subjects[0].start == Start.all[steps]
+  expect librarian.line_with("Art").words().list().join(" ")
+    == "│ a Art {["", "new shelf ", "new case ", "new row "][steps]}1 m 1 m │"
+}
+
+test "the form shows every start, and which one is chosen" {
+  librarian = after("2a\t\t\t{right}")
+  expect librarian.line_with("Start ←").contains("straight on   new shelf   new case   new row")
+  expect librarian.highlighted.contains("new shelf") and librarian.highlighted.count("new") == 1
+}
+
+test "a start stays with a subject that's edited or moved, and a change of it can be undone" {
+  var librarian = after("2aA\r1\raB\t2\t\t{right}{right}\res\r[")
+  expect listed(librarian) == "Bs=200 A=100"
+  expect librarian.app.plan.subjects.map(subject => subject.start) == [:new_case, :straight_on]
+  librarian.press("e\t\t\t{left}\r")
+  expect librarian.line_with("Bs").contains("new shelf")
+  librarian.press("u")
+  expect librarian.line_with("Bs").contains("new case")
 }
