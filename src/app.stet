@@ -1,4 +1,5 @@
 // The state of the interface, and what the librarian can do to it. There are no ports here.
+import ./collection { Subject }
 import ./floor { Case }
 import ./form { Form }
 import ./grid { Direction, Square }
@@ -220,7 +221,7 @@ fn App.apply_form(edit self, form: Form) {
       @selected = at
     }
     :change_subject => {
-      (at, subject) = (@selected, form.subject())
+      (at, subject) = (@selected, Subject { ..form.subject(), pin: @plan.subjects[@selected].pin })
       @change((edit plan) => plan.subjects[at] = subject)
     }
     :change_shelving => {

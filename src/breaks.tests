@@ -4,7 +4,7 @@ import ./grid { Direction, Square }
 import ./layout { Layout }
 import ./librarian { Librarian, answers }
 import ./plan { Plan }
-import ./sketch { Scatter, furnished, plan_of, sketch, walk }
+import ./sketch { Scatter, directed, furnished, plan_of, sketch, walk }
 
 fn walked(rows: [Str], x: Int, y: Int, moves: Str, length: Length = 100_000) -> Plan {
   var floor = sketch(rows)
@@ -121,7 +121,7 @@ test "every long walk and every step backwards is a break, and nothing else is" 
   var scattered = scatter.plan()
   scattered.subjects.push(Subject { name: "The rest", length: 5000 })
   scattered.settings.longest_walk = 2
-  for plan in [scattered, furnished(seed)] {
+  for plan in [scattered, furnished(seed), directed(seed)] {
     layout = Layout.of(plan)
     expect layout.breaks == plain_breaks(plan, layout)
   }

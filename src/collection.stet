@@ -1,5 +1,6 @@
 // The subjects, and how much shelf each one fills.
 import unicode
+import ./floor { Face }
 
 // Lengths are whole centimetres. The limit of 1,000 km, which is more than a national library has,
 // only keeps totals from overflowing.
@@ -40,4 +41,6 @@ pub data Subject {
   length: Length,
   is_childrens: Bool = false,
   start: Start = :straight_on,
+  // While this works, the subject starts at the top of that face, whatever its start.
+  pin: Face? = none,
 }

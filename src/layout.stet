@@ -3,8 +3,9 @@ part proofs/layout
 
 import ./breaks { Break }
 import ./floor { Face, Shelving }
+import ./pins { PinStatus }
 import ./plan { Plan }
-import ./pour { Piece, Placement, Shelf }
+import ./pour { Bounds, Piece, Placement, Shelf }
 import ./route
 import ./rows { Row }
 import ./shelf_rules
@@ -39,7 +40,8 @@ pub data Layout {
   // These are in the order of the path.
   bays: List<Bay>,
   turn_of: Map<Face, Size>,
-  // There's one for each subject.
+  // There's one of each of these for each subject.
+  pins: List<PinStatus>,
   placements: List<Placement>,
   rows: List<Row>,
   // Every face has a row, even if it's off the path.
@@ -124,6 +126,19 @@ fn line_up(bays: [Bay], row_of: Map<Face, Size>) -> Line {
   line
 }
 
+fn bounds_of(statuses: [PinStatus], places: [Place]) -> List<Bounds> {
+  var bounds = List.filled(statuses.size, Bounds { pin: none, end: 0 }), end: Size = places.size
+  for at, status in reverse statuses {
+    bounds[at].end = end
+    if status is :works(turn) {
+      end = places.partition_point(place => place.turn < turn)
+      bounds[at].pin = end
+    }
+  }
+
+  bounds
+}
+
 fn add_stretch(edit bays: List<Bay>, turn: Size, stretch: Stretch) {
   claim every subject: Int {
     shelf_rules.shelved_length(bays, subject)
@@ -198,7 +213,9 @@ pub fn Layout.of(plan: Plan) -> Layout {
   all_rows = rows.find(plan.floor, turn_of)
   row_of = index_rows(all_rows)
   line = line_up(bays, row_of)
-  placements = pour.pour(line.shelves, plan.subjects, plan.settings)
+  statuses = pins.check(plan.subjects, turn_of)
+  bounds = bounds_of(statuses, line.places)
+  placements = pour.pour(line.shelves, plan.subjects, bounds, plan.settings)
   shelve(edit bays, line.places, placements)
   proof no_gap_is_left(bays, line.places, placements)
   proof no_shelf_is_wasted(bays, line, placements, plan)
@@ -208,6 +225,7 @@ pub fn Layout.of(plan: Plan) -> Layout {
   Layout {
     bays,
     turn_of,
+    pins: statuses,
     placements,
     rows: all_rows,
     row_of,
@@ -240,3 +258,12 @@ pub proof fn totals_add_up(plan: Plan) {
 }
 
 pub fn Layout.capacity(self) -> Int { @bays.sum(bay => bay.capacity) }
+
+// Returns how many more centimetres the shelves could hold, from the working pin before this
+// subject's up to its own. Returns none unless it has a working pin.
+pub fn Layout.unused_before_pin(self, subject: Size) -> Int? {
+  :works(turn) = @pins[subject] else return none
+  previous = @pins[..subject].last_where(status => status is :works(_))
+  first = if previous is some(:works(earlier)) { earlier } else { 0 }
+  @bays[first..turn].sum(bay => bay.capacity - bay.filled())
+}

@@ -11,6 +11,10 @@ pub data Shelf { width: ShelfWidth, top: Int, level: Size = 0, row: Size = 0 }
 // from the front.
 pub data Spot { shelf: Size, offset: Size }
 
+// What the working pins allow a subject. `pin` is the shelf that it's pinned to. It has to stop
+// short of `end`, which is the next subject's pin that works, or else the end of the line.
+pub data Bounds { pin: Size?, end: Size }
+
 // The stretch of one shelf that a subject fills, between two offsets.
 pub data Piece { shelf: Size, start: Size, end: Size }
 
@@ -228,7 +232,12 @@ pub spec fn waste_nothing(
 }
 
 // Returns one placement for each subject.
-pub fn pour(shelves: [Shelf], subjects: [Subject], settings: Settings) -> List<Placement> {
+pub fn pour(
+  shelves: [Shelf],
+  subjects: [Subject],
+  bounds: [Bounds],
+  settings: Settings,
+) -> List<Placement> {
   claim result.size == subjects.size
 
   // Every centimetre is either placed or reported as overflow.
@@ -247,14 +256,19 @@ pub fn pour(shelves: [Shelf], subjects: [Subject], settings: Settings) -> List<P
   claim waste_nothing(result, shelves, subjects, settings)
 
   var placements = List<Placement>(), reached = first_spot, used_rows = Set<Size>()
-  for subject in subjects {
+  for at, subject in subjects {
     invariant reached == (placements.last()?.reached else first_spot)
     invariant every placement in placements {
       every piece in placement.pieces { ends_by(piece, reached) }
     }
 
-    from = go_on(shelves, subject.start, used_rows, reached)
-    placement = pour_subject(shelves, subject, settings, from)
+    open = shelves[..bounds[at].end]
+    from = match bounds[at].pin {
+      some(shelf) => Spot { shelf, offset: 0 }
+      none => go_on(open, subject.start, used_rows, reached)
+    }
+
+    placement = pour_subject(open, subject, settings, from)
     for piece in placement.pieces { used_rows.add(shelves[piece.shelf].row) }
     reached = placement.reached
     placements.push(placement)

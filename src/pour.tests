@@ -7,9 +7,13 @@ const high = Shelf { width: 100, top: 131 }
 fn adult(length: Length) -> Subject { Subject { name: "Adult", length } }
 fn childrens(length: Length) -> Subject { Subject { name: "Young", length, is_childrens: true } }
 
+fn pour_unpinned(shelves: [Shelf], subjects: [Subject], settings: Settings) -> List<Placement> {
+  pour(shelves, subjects, subjects.map(_ => Bounds { pin: none, end: shelves.size }), settings)
+}
+
 // Writes each subject as its pieces and then its overflow.
 fn poured(shelves: [Shelf], subjects: [Subject], settings: Settings = Settings {}) -> List<Text> {
-  pour(shelves, subjects, settings).map(placement => {
+  pour_unpinned(shelves, subjects, settings).map(placement => {
     placement.pieces.map(piece => "{piece.shelf}:{piece.start}-{piece.end} ").join("")
       + "+{placement.overflow}"
   })
@@ -56,7 +60,7 @@ test "pouring matches shelving one centimetre at a time" (
     }
   }
 
-  placements = pour(shelves, subjects, Settings { growth_percent, childrens_height: 130 })
+  placements = pour_unpinned(shelves, subjects, Settings { growth_percent, childrens_height: 130 })
   var next = 0
   for at, subject in subjects {
     var expected = List<(Int, Int)>(), actual = List<(Int, Int)>()

@@ -1,7 +1,7 @@
 import ./example
 import ./floor { Face }
 import ./librarian { Librarian, after }
-import ./sketch { Scatter, furnished, plan_of, sketch, walk }
+import ./sketch { Scatter, directed, furnished, plan_of, sketch, walk }
 
 fn sign_of(index: Size, plan: Plan) -> List<Text> { sign(index, plan, Layout.of(plan)) }
 
@@ -126,7 +126,7 @@ test "a sign gives the cases and the rows that a browser of each subject finds" 
   scatter: Scatter,
   seed: u64,
 ) {
-  for plan in [scatter.plan(), furnished(seed)] {
+  for plan in [scatter.plan(), furnished(seed), directed(seed)] {
     layout = Layout.of(plan)
     for index, row in layout.rows {
       lines = sign(index, plan, layout)

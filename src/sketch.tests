@@ -1,7 +1,7 @@
 // Builds floors for tests from little pictures.
 import random
 import ./collection { Length, Start, Subject, SubjectName }
-import ./floor { Case, Floor, Shelving }
+import ./floor { Case, Face, Floor, Shelving }
 import ./grid { Direction, Room, RoomSide, Square }
 import ./layout { Layout }
 import ./plan { Plan }
@@ -116,11 +116,13 @@ pub fn furnished(seed: u64) -> Plan {
 // A furnished floor, with more and smaller subjects that are told where to start.
 pub fn directed(seed: u64) -> Plan {
   var plan = furnished(seed), rng = random.new(~seed)
+  faces = plan.floor.faces()
   plan.subjects = List.filled_by(1 + rng.below(9), at => Subject {
     name: "Subject {at}",
     length: Length(rng.below([1, 20, 60, 150][rng.below(4)])),
     is_childrens: rng.below(3) == 0,
     start: Start.all[rng.below(4)],
+    pin: if rng.below(3) == 0 { faces[rng.below(faces.size)] } else { none },
   })
 
   plan
@@ -131,6 +133,11 @@ pub fn two_rows(lengths: [Length]) -> Plan {
   var floor = sketch(["vvv.vvv.", "........", "........", "........"])
   walk(edit floor, 0, 1, "eeeeee")
   plan_of(floor, List.filled_by(lengths.size, at => (["A", "B", "C"][at], lengths[at])))
+}
+
+// The face of a case in `two_rows`, by its column as it's numbered on the screen.
+pub fn south(column: Int) -> Face {
+  Face { square: Square { x: column - 1, y: 0 }, direction: :south }
 }
 
 // Says where a subject's first book is. Shelves are counted from the top.

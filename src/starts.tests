@@ -90,17 +90,33 @@ fn is_place_for(start: Start, slot: Slot, slots: [Slot], plan: Plan) -> Bool {
   )
 }
 
+// For each subject, the first slot of its pin's face, if that pin works.
+fn pinned_slots(plan: Plan, slots: [Slot]) -> List<Int?> {
+  var pinned = List<Int?>()
+  for subject in plan.subjects {
+    first = slots.find_where(slot => slot.face == subject.pin)
+    works = first is some(index) and pinned.all(earlier => (earlier else -1) < index)
+    pinned.push(if works { first } else { none })
+  }
+
+  pinned
+}
+
 // Hands out the slots one at a time.
 fn plain_slots(plan: Plan, faces: [Face]) -> List<Slot> {
   var slots = empty_slots(plan, faces), next = 0
+  pinned = pinned_slots(plan, slots)
   for at, subject in plan.subjects {
-    while next < slots.size and not is_place_for(subject.start, slots[next], slots, plan) {
-      next += 1
+    end = pinned[at + 1..].filter_map(pin => pin).first() else slots.size
+    if pinned[at] is some(pin) {
+      next = pin
+    } else {
+      while next < end and not is_place_for(subject.start, slots[next], slots, plan) { next += 1 }
     }
 
     var left = Int(subject.length)
     first = next
-    for index in first..slots.size {
+    for index in first..end {
       if left > 0 and not (subject.is_childrens and slots[index].is_high) {
         slots[index].subject = at
         left -= 1
@@ -112,7 +128,7 @@ fn plain_slots(plan: Plan, faces: [Face]) -> List<Slot> {
   slots
 }
 
-test "the layout matches shelving one centimetre at a time, with starts and without" (
+test "the layout matches shelving one centimetre at a time, with starts and pins or without" (
   scatter: Scatter,
   seed: u64,
 ) {
@@ -137,5 +153,17 @@ test "the layout matches shelving one centimetre at a time, with starts and with
       expect layout.placements[at].overflow
         == subject.length - slots.count(slot => slot.subject == at)
     }
+  }
+}
+
+test "what's unused before a pin is the empty shelf back to the pin before it" (seed: u64) {
+  plan = directed(seed)
+  layout = Layout.of(plan)
+  slots = plain_slots(plan, layout.bays.map(bay => bay.face))
+  var previous = 0
+  for at, pin in pinned_slots(plan, slots) {
+    expect layout.unused_before_pin(at)
+      == pin.map(first => slots[previous..first].count(slot => slot.subject is none))
+    previous = pin else previous
   }
 }

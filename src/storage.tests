@@ -3,7 +3,7 @@ import system { FakeDisk }
 import tasks
 import ./layout { Layout }
 import ./signs
-import ./sketch { Scatter }
+import ./sketch { Scatter, directed }
 
 with Fs, Disk, FileInfo, FileControl = FakeDisk.new()
 
@@ -19,6 +19,12 @@ test "a plan reads back as it was saved" (scatter: Scatter) {
   var storage = Storage.open("plan.json")
   storage.save("plan.json", scatter.plan())
   expect on_disk() == scatter.plan()
+}
+
+test "starts and pins read back as they were saved" (seed: u64) {
+  var storage = Storage.open("plan.json")
+  storage.save("plan.json", directed(seed))
+  expect on_disk() == directed(seed)
 }
 
 // It has every part of the format, and nothing at its default. `stet test --thorough` damages it.
