@@ -25,7 +25,7 @@ pub type App {
   // A position in the list of subjects, or 0 if it's empty.
   pub selected: Size = 0,
   pub form: Form? = none,
-  // Says why the last key did nothing, or what it did.
+  // Says why the last key did nothing, or what it did. It may have several lines.
   pub notice: Text = "",
   // This stays on the screen until a save works.
   pub save_problem: Text = "",
@@ -90,9 +90,20 @@ pub fn App.move_cursor(edit self, direction: Direction) {
 
 pub fn App.case_at_cursor(self) -> Case? { @plan.floor.cases.get(@cursor) }
 
+// Makes a change that may take faces away, and says whose pins went with them.
+fn App.change_faces(edit self, apply: fn(edit Plan)) {
+  old_pins = @plan.subjects.map(subject => subject.pin)
+  @change(apply)
+  for at, subject in @plan.subjects {
+    if old_pins[at] is some(face) and subject.pin is none {
+      @notice.add("Pin cleared: {subject.name}, at {face.label()}\n")
+    }
+  }
+}
+
 fn App.put_case(edit self, case: Case) {
   square = @cursor
-  @change((edit plan) => plan.floor.place(square, case))
+  @change_faces((edit plan) => plan.put_case(square, case))
   @last_case = case
 }
 
@@ -103,13 +114,15 @@ pub fn App.place_case(edit self, is_double_sided: Bool) {
 }
 
 pub fn App.turn_case(edit self) {
-  case = @case_at_cursor() else return
-  @put_case(Case { ..case, facing: case.facing.right() })
+  if @case_at_cursor() is none { return }
+  square = @cursor
+  @change((edit plan) => plan.turn_case(square))
+  @last_case = @case_at_cursor() else panic("a case that's turned stays on its square")
 }
 
 pub fn App.remove_case(edit self) {
   square = @cursor
-  @change((edit plan) => plan.floor.remove(square))
+  @change_faces((edit plan) => plan.remove_case(square))
 }
 
 pub fn App.pick_up_case(edit self) {
@@ -122,12 +135,7 @@ pub fn App.put_down_case(edit self) {
   :carrying(from) = copy @mode else return
   to = @cursor
   if to != from and @case_at_cursor() is not none { return @notice.add("Another case is there.") }
-  case = @plan.floor.cases.get(from) else panic("a case stays where it was while it's carried")
-  @change((edit plan) => {
-    plan.floor.remove(from)
-    plan.floor.place(to, case)
-  })
-
+  @change((edit plan) => plan.move_case(from, to))
   @resume_arranging()
 }
 

@@ -38,6 +38,8 @@ pub fn Case.has_face(self, direction: Direction) -> Bool {
 // One side of a case that has shelves, and the direction in which it looks.
 pub data Face { square: Square, direction: Direction }
 
+pub fn Face.label(self) -> Text { "{@square.label()} {@direction.name}" }
+
 // A reader on this square is right in front of the face. North is toward smaller y.
 pub spec fn Face.looks_onto(self, square: Square) -> Bool {
   match @direction {

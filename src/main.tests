@@ -386,6 +386,15 @@ test "a file that isn't a sound plan is left alone" {
     good.replace(`"length":800`, `"length":-1`),
     good.replace("Fiction", `\u001b[2J`),
     good.replace("is_childrens", "is_children"),
+    good.replace("straight_on", "sideways"),
+    good.replace(
+      `"length":1250`,
+      `"length":1250,"pin":{"square":{"x":0,"y":0},"direction":"south"}`,
+    ),
+    good.replace(
+      `"length":1250`,
+      `"length":1250,"pin":{"square":{"x":1,"y":0},"direction":"north"}`,
+    ),
   )
   Fs.files["plan.json"] = copy text.bytes
   expect main() == 1 and has_logged("can't read the plan") and Fs.files["plan.json"] == text

@@ -27,7 +27,8 @@ test "starts and pins read back as they were saved" (seed: u64) {
   expect on_disk() == directed(seed)
 }
 
-// It has every part of the format, and nothing at its default. `stet test --thorough` damages it.
+// It has every part of the format from before starts and pins, and nothing at its default.
+// `stet test --thorough` damages it.
 const sample = `
   {
     "floor": {
@@ -51,6 +52,27 @@ test "a plan that's been written out by hand is read in full" {
   // Each face has two shelves that are low enough, and each of those takes 60 cm.
   expect signs.printout(plan, layout).ends_with("Overflow: 0.6 m\n  Contes illustrés: 0.6 m\n")
   expect layout.breaks.map(found => found.kind) == [:leap(4)]
+}
+
+fn sample_with_pin(direction: Str) -> Text {
+  pin = `{"square": {"x": 1, "y": 1}, "direction": "WAY"}`.replace("WAY", direction)
+  sample.replace(`"length": 300`, `"length": 300, "start": "new_row", "pin": ` + pin)
+}
+
+test "a start and a pin are read from a file, unless the pin's face doesn't exist" {
+  Fs.files["plan.json"] = sample_with_pin("south").into_bytes()
+  subject = on_disk().subjects[0]
+  expect subject.start is :new_row and subject.pin?.label() == "2,2 south"
+
+  Fs.files["plan.json"] = sample_with_pin("east").into_bytes()
+  message = {
+    _ = on_disk()
+    ""
+  } catch e {
+    "{e}"
+  }
+
+  expect message.contains("has a pin on a face that doesn't exist")
 }
 
 test "of two runs that save at once, one wins and the other is told" {

@@ -36,7 +36,8 @@ fn top_line(app: App) {
 
 fn status_line(app: App) {
   if not app.notice.is_empty() {
-    return ui.label(app.notice, style: Style { color: :yellow, bold: true })
+    for line in app.notice.lines() { ui.label(line, style: Style { color: :yellow, bold: true }) }
+    return
   }
 
   ui.label(match app.page {
