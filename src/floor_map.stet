@@ -3,6 +3,7 @@
 import extra/tui { Frame, Style }
 import ./app { App }
 import ./breaks { Break }
+import ./collection { Subject }
 import ./floor { Case, Face, Floor }
 import ./grid { Direction, Room, Square }
 import ./layout { Bay, Layout }
@@ -120,6 +121,23 @@ fn Window.paint_row_numbers(edit self, layout: Layout) {
   }
 }
 
+// A pin's mark takes the place of its face's last letter, which no row number does.
+fn Window.paint_pin(edit self, face: Face, char: Char) {
+  edit tile = @tile(face.square) else return
+  edit cell = tile.cells[half(face.direction)[3]]
+  cell = Cell { char, style: Style { ..cell.style, bold: true, dim: false } }
+}
+
+// Ignored pins are marked last, so that a working one on the same face doesn't hide the trouble.
+fn Window.paint_pins(edit self, subjects: [Subject], layout: Layout) {
+  for subject in subjects { @paint_pin(subject.pin else continue, palette.working_pin) }
+  for at, subject in subjects {
+    if subject.pin is some(face) and layout.pins[at].is_ignored() {
+      @paint_pin(face, palette.ignored_pin)
+    }
+  }
+}
+
 fn Window.paint_path(edit self, path: [Square]) {
   for square in path { @set(square, 1, Cell {}) }
   for step, square in path {
@@ -197,6 +215,7 @@ pub fn draw(edit frame: Frame, app: App) {
   var window = Window.around(app.cursor, app.plan.floor.room, frame)
   window.paint_floor(app.plan.floor, app.layout)
   window.paint_row_numbers(app.layout)
+  window.paint_pins(app.plan.subjects, app.layout)
   window.paint_path(app.plan.floor.path)
   window.paint_breaks(app.layout.breaks)
   if app.mode is :carrying(from) and app.plan.floor.is_open(app.cursor) {

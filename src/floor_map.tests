@@ -1,5 +1,5 @@
 import ./librarian { Librarian }
-import ./sketch { plan_of, sketch, walk }
+import ./sketch { directed, plan_of, sketch, south, two_rows, walk }
 
 // One case, with a subject in each quarter of its face. The row's number hides the first.
 fn quartered(row: Str, x: Int, y: Int) -> List<Text> {
@@ -33,4 +33,34 @@ test "the legend says where each subject landed, and the status line what the pa
 test "no mark or lane hides another in the same square" {
   cells = Direction.all.flat_map(direction => [mark_cell(direction), lane(direction).0])
   expect Set.of(cells).size == 8
+}
+
+test "a pinned face is marked at its right end, in one way if the pin works and another if not" {
+  var plan = two_rows([432, 432, 0])
+  plan.subjects[1].pin = south(5)
+  plan.subjects[2].pin = south(2)
+  expect Librarian.new(plan).tiles(0, 0, 7)[1] == "1aaa___×____    2bb◆________"
+}
+
+test "the map marks every pinned face, and nothing else" (seed: u64) {
+  librarian = Librarian.new(directed(seed))
+  plan = librarian.app.plan
+  for square, _ in plan.floor.cases {
+    tile = librarian.tiles(square.x, square.y).join("")
+    var pinned = Set<Face>(), ignored = Set<Face>()
+    for at, subject in plan.subjects {
+      if subject.pin is some(face) and face.square == square {
+        pinned.add(face)
+        if librarian.app.layout.pins[at] is not :works(_) { ignored.add(face) }
+      }
+    }
+
+    expect tile.count("×") == ignored.size and tile.count("◆") == pinned.size - ignored.size
+  }
+}
+
+test "a pin's mark never hides a row's number" {
+  (side, digits) = (each(Direction.all), each(1, 2))
+  first = number_start(side, digits)
+  expect not first <= half(side)[3] < first + digits
 }

@@ -6,6 +6,7 @@ import ./floor_map
 import ./front_view
 import ./grid { Direction }
 import ./legend
+import ./pin_warning
 
 table keys_for(direction: Direction) -> [Key; 2] {
   :north => [:up, :char('k')]
@@ -89,6 +90,7 @@ pub fn show(edit app: App) {
     })
 
     ui.column(width: :fixed(side_width), () => {
+      pin_warning.show(app.layout)  // Here it takes no room from the map.
       legend.show(app)
       front_view.show(app)
     })

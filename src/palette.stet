@@ -10,6 +10,9 @@ const backgrounds: [u8; 11] = [75, 215, 114, 183, 221, 80, 218, 149, 111, 180, 1
 pub const trouble = Style { color: :red, bold: true }
 pub const faint = Style { dim: true }
 
+pub const working_pin = '◆'
+pub const ignored_pin = '×'
+
 pub fn letter(subject: Size) -> Char { Char(letters[subject % letters.size]) }
 
 pub fn style(subject: Size) -> Style {

@@ -8,7 +8,16 @@ pub type PinStatus =
   | off_path
   | out_of_order  // An earlier working pin is on this face, or further along the path.
 
-pub fn PinStatus.is_ignored(self) -> Bool { self is :off_path | :out_of_order }
+// Returns none unless there's a pin and it's ignored.
+pub fn PinStatus.problem(self) -> Str? {
+  match self {
+    :unpinned | :works(_) => none
+    :off_path => "off the path"
+    :out_of_order => "out of order"
+  }
+}
+
+pub fn PinStatus.is_ignored(self) -> Bool { @problem() is not none }
 
 // `latest` is the turn of the last working pin before this one.
 fn status_of(pin: Face?, turn_of: Map<Face, Size>, latest: Size?) -> PinStatus {

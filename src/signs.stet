@@ -90,7 +90,8 @@ pub fn sign(index: Size, plan: Plan, layout: Layout) -> List<Text> {
   lines
 }
 
-// Returns all of the signs, and then what none of them lists because it didn't fit.
+// Returns all of the signs, then what none of them lists because it didn't fit, and then the pins
+// that were ignored.
 pub fn printout(plan: Plan, layout: Layout) -> Text {
   var text = ""
   for index in 0..layout.rows.size { text.add(sign(index, plan, layout).join("\n") + "\n\n") }
@@ -99,6 +100,12 @@ pub fn printout(plan: Plan, layout: Layout) -> Text {
   for at, placement in layout.placements {
     if placement.overflow > 0 {
       text.add("  {plan.subjects[at].name}: {metres(placement.overflow)} m\n")
+    }
+  }
+
+  for at, subject in plan.subjects {
+    if subject.pin is some(face) and layout.pins[at].problem() is some(problem) {
+      text.add("Pin ignored: {subject.name}, at {face.label()}, is {problem}\n")
     }
   }
 

@@ -1,7 +1,7 @@
 import ./example
 import ./floor { Face }
 import ./librarian { Librarian, after }
-import ./sketch { Scatter, directed, furnished, plan_of, sketch, walk }
+import ./sketch { Scatter, beginning, directed, furnished, plan_of, sketch, south, two_rows, walk }
 
 fn sign_of(index: Size, plan: Plan) -> List<Text> { sign(index, plan, Layout.of(plan)) }
 
@@ -176,4 +176,31 @@ test "the printout has a sign for each row, and lists all that isn't on a case" 
   text = printout(plan, layout)
   expect text.ends_with("Shelved: {metres(shelved)} m\nOverflow: {metres(missing)} m\n{listed}")
   expect text.count("│ ROW ") == plan.floor.faces().count(face => case_number(face, plan) == 1)
+}
+
+test "the printout ends with a line for each ignored pin, in the subjects' order" {
+  var plan = two_rows([100, 100, 1000])
+  for at, column in [5, 7, 2] { plan.subjects[at].pin = south(column) }
+  expect printout(plan, Layout.of(plan))
+    .ends_with("  C: 6.68 m\nPin ignored: C, at 2,1 south, is out of order\n")
+
+  plan.floor.shorten_path(6)
+  expect printout(plan, Layout.of(plan)).lines().last_items(3) == [
+    "  C: 3.36 m",
+    "Pin ignored: B, at 7,1 south, is off the path",
+    "Pin ignored: C, at 2,1 south, is out of order",
+  ]
+}
+
+test "a pin is ignored while the path is cut short of it, and works again after undo" {
+  var plan = two_rows([100, 100])
+  plan.subjects[1].pin = south(6)
+  var librarian = Librarian.new(plan)
+  librarian.press("jllllc")
+  expect beginning(librarian.app.plan, 1) == "shelf 2 at 1,1"
+  expect printout(librarian.app.plan, librarian.app.layout)
+    .ends_with("\nPin ignored: B, at 6,1 south, is off the path\n")
+  librarian.press("u")
+  expect beginning(librarian.app.plan, 1) == "shelf 1 at 6,1"
+  expect printout(librarian.app.plan, librarian.app.layout).ends_with("Overflow: 0 m\n")
 }

@@ -1,8 +1,10 @@
 // The page on which the librarian lists the subjects, in the order that they're shelved.
 import extra/term_ui as ui
 import ./app { App }
-import ./collection { metres }
+import ./collection { Subject, metres }
 import ./palette
+import ./pin_warning
+import ./pins { PinStatus }
 import ./rows
 
 // The later columns take only the room that they need, which leaves the rest for the names.
@@ -16,6 +18,15 @@ const columns = [
   ui.TableColumn { title: "Overflow", width: :at_most(10), align: :right },
 ]
 
+fn start_cell(subject: Subject, status: PinStatus) {
+  match subject.pin {
+    some(face) if status.is_ignored() =>
+      ui.label("{palette.ignored_pin} at {face.label()}", style: palette.trouble)
+    some(face) => ui.label("at {face.label()}")
+    none => if subject.start is not :straight_on { ui.label(subject.start.title) }
+  }
+}
+
 fn cell(app: App, at: Size, column: Size) {
   subject = app.plan.subjects[at]
   overflow = app.layout.placements[at].overflow
@@ -23,7 +34,7 @@ fn cell(app: App, at: Size, column: Size) {
     0 => ui.label(" {palette.letter(at)} ", style: palette.style(at))
     1 => ui.label(subject.name)
     2 => ui.label(if subject.is_childrens { "children's" } else { "" })
-    3 => ui.label(if subject.start is :straight_on { "" } else { subject.start.title })
+    3 => start_cell(subject, app.layout.pins[at])
     4 => ui.label("{metres(subject.length)} m", align: :right)
     5 => ui.label(rows.numbers(app.layout.rows_of_subject[at]), align: :right)
     else => if overflow > 0 {
@@ -34,6 +45,15 @@ fn cell(app: App, at: Size, column: Size) {
 
 pub fn hint(app: App) -> Text {
   if app.plan.subjects.is_empty() { return "Press a to add the first subject." }
+  if app.layout.unused_before_pin(app.selected) is some(unused) {
+    return "{metres(unused)} m is unused before this pin."
+  }
+
+  if app.layout.pins[app.selected].problem() is some(problem) {
+    start = app.plan.subjects[app.selected].start
+    return "This pin is {problem}, so the subject uses its start: {start.title}."
+  }
+
   "The shelves on the path hold {metres(app.layout.capacity())} m, besides their room to grow."
 }
 
@@ -48,6 +68,7 @@ pub fn show(edit app: App) {
     )
   })
 
+  pin_warning.show(app.layout)
   if ui.is_pressed(:char('a'), help: "add") { app.open_new_subject() }
   if app.plan.subjects.is_empty() { return }
   if ui.is_pressed(:char('e'), help: "edit") or ui.is_pressed(:enter) { app.open_subject() }

@@ -1,7 +1,11 @@
 import ./collection { Start }
+import ./floor { Case, Face, Floor }
+import ./grid { Room, Square }
 import ./librarian { Librarian, after }
+import ./sketch { plan_of, south, two_rows }
 
 const up = "\x1b[A"
+const down = "\x1b[B"
 const right = "\x1b[C"
 const left = "\x1b[D"
 
@@ -73,4 +77,52 @@ test "a start stays with a subject that's edited or moved, and a change of it ca
   expect librarian.line_with("Bs").contains("new shelf")
   librarian.press("u")
   expect librarian.line_with("Bs").contains("new case")
+}
+
+test "a pin is listed, and selecting it says how much is unused before it" {
+  var plan = two_rows([1000, 200, 300])
+  plan.subjects[2].pin = south(7)
+  var librarian = Librarian.new(plan)
+  librarian.press("2")
+  expect librarian.line_with(" C ").contains(" at 7,1 south ")
+  expect not librarian.screen.contains("unused") and not librarian.screen.contains("ignored")
+  librarian.press(down + down)
+  expect librarian.screen.contains("9.6 m is unused before this pin")
+}
+
+test "an ignored pin is marked and warned of, until a change of order makes it work" {
+  var plan = two_rows([100, 100, 100])
+  plan.subjects[1].pin = south(5)
+  plan.subjects[2].start = :new_case
+  plan.subjects[2].pin = south(2)
+  var librarian = Librarian.new(plan)
+  expect librarian.screen.contains("1 pin ignored (×)")
+  librarian.press("2" + down + down)
+  expect librarian.screen.contains("1 pin ignored (×)")
+  expect librarian.line_with(" C ").contains("× at 2,1 south")
+  expect not librarian.line_with(" B ").contains("×")
+  expect librarian.screen.contains(
+    "This pin is out of order, so the subject uses its start: new case."
+  )
+
+  librarian.press("[")
+  expect librarian.screen.contains("3.32 m is unused before this pin")
+  expect not librarian.screen.contains("ignored") and not librarian.screen.contains("×")
+  librarian.press(down)
+  expect librarian.screen.contains("7.64 m is unused before this pin")
+  librarian.press("1")
+  expect not librarian.screen.contains("ignored")
+}
+
+test "the longest pin fits in 80 columns, beside a name and large lengths" {
+  corner = Square { x: 99, y: 99 }
+  var floor = Floor.new(Room { width: 100, depth: 100 })
+  floor.place(corner, Case { facing: :north, is_double_sided: false })
+  var plan = plan_of(floor, [("Picture books", 9_999_999)])
+  plan.subjects[0].is_childrens = true
+  plan.subjects[0].pin = Face { square: corner, direction: :north }
+  var librarian = Librarian.new(plan)
+  librarian.press("2")
+  expect librarian.line_with("Picture").words().list().join(" ")
+    == "│ a Picture books children's × at 100,100 north 99999.99 m 99999.99 m │"
 }
