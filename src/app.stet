@@ -1,6 +1,6 @@
 // The state of the interface, and what the librarian can do to it. There are no ports here.
 import ./collection { Subject }
-import ./floor { Case }
+import ./floor { Case, Face }
 import ./form { Form }
 import ./grid { Direction, Square }
 import ./layout { Layout }
@@ -14,7 +14,11 @@ pub table Page | title: Str | key: Char {
 }
 
 // What the arrow keys do on the floor.
-pub type Mode = arranging | drawing | carrying(from: Square)
+pub type Mode =
+  | arranging
+  | drawing
+  | carrying(from: Square)
+  | pinning(choice: Size)  // The choice is a position among the faces at the cursor.
 
 pub type App {
   pub readonly plan: Plan,
@@ -85,10 +89,23 @@ pub fn App.resume_arranging(edit self) {
 
 pub fn App.move_cursor(edit self, direction: Direction) {
   next = @cursor.step(direction)
-  if @plan.floor.room.has(next) { @cursor = next }
+  if not @plan.floor.room.has(next) { return }
+  @cursor = next
+  if @mode is :pinning(_) { @mode = :pinning(0) }
 }
 
 pub fn App.case_at_cursor(self) -> Case? { @plan.floor.cases.get(@cursor) }
+
+// Returns the faces of the case at the cursor, or else those that look onto that square.
+pub fn App.faces_at_cursor(self) -> List<Face> {
+  is_on_case = @case_at_cursor() is not none
+  Direction.all
+    .map(direction => Face {
+      square: if is_on_case { @cursor } else { @cursor.step(direction.opposite()) },
+      direction,
+    })
+    .filter(face => @plan.floor.has_face(face))
+}
 
 // Makes a change that may take faces away, and says whose pins went with them.
 fn App.change_faces(edit self, apply: fn(edit Plan)) {
@@ -199,6 +216,49 @@ pub fn App.move_subject(edit self, places: Int) {
   if not 0 <= to < @plan.subjects.size { return }
   @change((edit plan) => plan.subjects.swap(from, to))
   @selected = to
+}
+
+// ## Pins
+
+pub fn App.start_pinning(edit self) {
+  require @selected < @plan.subjects.size
+
+  @page = :floor
+  @mode = :pinning(0)
+}
+
+// Returns none unless a subject is being pinned, and there's a face at the cursor.
+pub fn App.chosen_face(self) -> Face? {
+  :pinning(choice) = @mode else return none
+  @faces_at_cursor().get(choice)
+}
+
+pub fn App.choose_next_face(edit self) {
+  :pinning(choice) = copy @mode else return
+  @mode = :pinning(if choice + 1 < @faces_at_cursor().size { choice + 1 } else { 0 })
+}
+
+pub fn App.stop_pinning(edit self) {
+  @page = :subjects
+  @resume_arranging()
+}
+
+fn App.set_pin(edit self, pin: Face?) {
+  at = @selected
+  @change((edit plan) => plan.subjects[at].pin = pin)
+}
+
+pub fn App.pin_subject(edit self) {
+  face = @chosen_face() else return @notice.add("There's no face here to pin it to.")
+  @set_pin(face)
+  @stop_pinning()
+}
+
+pub fn App.clear_pin(edit self) {
+  require @selected < @plan.subjects.size
+
+  if @plan.subjects[@selected].pin is none { return @notice.add("This subject has no pin.") }
+  @set_pin(none)
 }
 
 // ## Forms

@@ -14,7 +14,7 @@ test "a new change leaves nothing to redo, and a key that changes nothing isn't 
 const keys: List<Text> = [
   "h", "j", "k", "l", "s", "d", "r", "m", "e", "x", "p", "c", "n", "u", "U", "o", "a", "[", "]",
   "1", "2", "3", "\r", "\t", " ", "\x7f", "\x1b", "\x15", "\x1b[A", "\x1b[B", "aNew\r7\r", "pllj\r",
-  "o\t\t\t\x152\t\x152\r",
+  "o\t\t\t\x152\t\x152\r", "2p\r", "2p\t\r1", "\x1b[C",
 ]
 
 type Columns = Int where 0 <= it <= 100

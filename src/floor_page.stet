@@ -52,8 +52,23 @@ fn carrying_keys(edit app: App) {
   if ui.is_pressed(:escape, help: "cancel") { app.resume_arranging() }
 }
 
+fn pinning_keys(edit app: App) {
+  if pressed_direction() is some(direction) { app.move_cursor(direction) }
+  if ui.is_pressed(:tab, help: "next face") { app.choose_next_face() }
+  if ui.is_pressed(:enter, help: "pin") { app.pin_subject() }
+  if ui.is_pressed(:escape, help: "cancel") { app.stop_pinning() }
+}
+
+// The name comes last, since a long one is cut short.
+fn pinning_hint(app: App) -> Text {
+  name = app.plan.subjects[app.selected].name
+  face = app.chosen_face() else return "Move to a face with the arrows, to pin {name}."
+  "At {face.label()}, Enter pins {name}."
+}
+
 // Returns what the status line says when there's no notice.
 pub fn hint(app: App) -> Text {
+  if app.mode is :pinning(_) { return pinning_hint(app) }
   if app.mode is :drawing {
     return "Walk with the arrows, and keep the shelves on your left hand."
   }
@@ -100,5 +115,6 @@ pub fn show(edit app: App) {
     :arranging => arranging_keys(edit app)
     :drawing => drawing_keys(edit app)
     :carrying(_) => carrying_keys(edit app)
+    :pinning(_) => pinning_keys(edit app)
   }
 }

@@ -1,22 +1,10 @@
 // Draws the faces at the cursor as a reader sees them, shelf by shelf.
 import extra/term_ui as ui
-import extra/tui { Frame }
+import extra/tui { Frame, Style }
 import ./app { App }
 import ./floor { Face }
-import ./grid { Direction }
 import ./layout { Bay }
 import ./palette
-
-// Returns the faces of the case at the cursor, or else those that look onto that square.
-fn faces_at_cursor(app: App) -> List<Face> {
-  is_on_case = app.case_at_cursor() is not none
-  Direction.all
-    .map(direction => Face {
-      square: if is_on_case { app.cursor } else { app.cursor.step(direction.opposite()) },
-      direction,
-    })
-    .filter(face => app.plan.floor.has_face(face))
-}
 
 // Every stretch gets at least one column, unless a later one needs it too.
 fn draw_books(edit frame: Frame, bay: Bay) {
@@ -65,7 +53,8 @@ fn side_by_side(app: App, faces: [Face], shelves: Size, columns: Size) {
     gap: gap,
     () => for at, face in faces {
       ui.column(width: :fixed(widths[at]), () => {
-        ui.label(if all_fit { full_label(app, face) } else { short_label(app, face) })
+        label = if all_fit { full_label(app, face) } else { short_label(app, face) }
+        ui.label(label, style: Style { reverse: app.chosen_face() == face })
         ui.canvas(height: :fixed(shelves), (edit frame) => draw_face(edit frame, app, face))
       })
     },
@@ -73,7 +62,7 @@ fn side_by_side(app: App, faces: [Face], shelves: Size, columns: Size) {
 }
 
 pub fn show(app: App) {
-  faces = faces_at_cursor(app)
+  faces = app.faces_at_cursor()
   shelves = faces.map(face => app.plan.floor.case_of(face).shelving.shelves).max() else return
   ui.panel("From the front", height: :fit, () => {
     ui.with_size(height: :fit, (columns, _) => side_by_side(app, faces, shelves, columns))

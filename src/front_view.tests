@@ -1,5 +1,5 @@
 import ./floor { Case, Floor }
-import ./grid { Room, Square }
+import ./grid { Direction, Room, Square }
 import ./librarian { Librarian }
 import ./sketch { furnished, plan_of, sketch, walk }
 

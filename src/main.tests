@@ -7,6 +7,7 @@ import extra/tui
 import ./endings { Ending }
 import ./librarian { after }
 import ./plan { Plan }
+import ./sketch { two_rows }
 
 with Env = FakeEnv { vars: Map(), arguments: ["plan.json"] },
   Fs, Disk, FileInfo, FileControl = FakeDisk.new(),
@@ -94,11 +95,13 @@ test "a change is saved in about half a second, even while the keys keep coming"
   expect main_with(1600ms, () => { expect Fs.files.has("plan.json") }) == 0
 }
 
-fn shows_not_saved() -> Bool {
+fn shows(text: Str) -> Bool {
   var screen = tui.Pane.new(80, 24, 0)
   _ = screen.push(Stdout.out)
-  screen.frame(0).text().contains("Not saved")
+  screen.frame(0).text().contains(text)
 }
+
+fn shows_not_saved() -> Bool { shows("Not saved") }
 
 test "a save that failed is tried again without being asked" {
   run_as_written()
@@ -398,6 +401,19 @@ test "a file that isn't a sound plan is left alone" {
   )
   Fs.files["plan.json"] = copy text.bytes
   expect main() == 1 and has_logged("can't read the plan") and Fs.files["plan.json"] == text
+}
+
+test "a pin outlasts a new name and the run, until its side of the case is taken away" {
+  run_as_written()
+  put_plan(two_rows([100, 100]))
+  Stdin.after(1s, "ljjd2\x1b[Bpk\res\rq")
+  expect main() == 0 and saved_plan().subjects[1].name == "Bs"
+  expect saved_plan().subjects[1].pin?.label() == "2,3 north"
+
+  Stdin.after(1s, "ljjs")
+  Stdin.after(3s, "q")
+  exit_code = main_with(2s, () => { expect shows("Pin cleared: Bs, at 2,3 north") })
+  expect exit_code == 0 and saved_plan().subjects[1].pin is none
 }
 
 fn example_printout() -> Text { signs.printout(example.plan(), Layout.of(example.plan())) }

@@ -75,4 +75,6 @@ pub fn show(edit app: App) {
   if ui.is_pressed(:char('x'), help: "remove") { app.remove_subject() }
   if ui.is_pressed(:char('['), help: "earlier") { app.move_subject(-1) }
   if ui.is_pressed(:char(']'), help: "later") { app.move_subject(1) }
+  if ui.is_pressed(:char('p'), help: "pin") { app.start_pinning() }
+  if ui.is_pressed(:char('c'), help: "clear the pin") { app.clear_pin() }
 }

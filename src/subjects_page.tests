@@ -2,7 +2,7 @@ import ./collection { Start }
 import ./floor { Case, Face, Floor }
 import ./grid { Room, Square }
 import ./librarian { Librarian, after }
-import ./sketch { plan_of, south, two_rows }
+import ./sketch { beginning, plan_of, south, two_rows }
 
 const up = "\x1b[A"
 const down = "\x1b[B"
@@ -126,3 +126,67 @@ test "the longest pin fits in 80 columns, beside a name and large lengths" {
   expect librarian.line_with("Picture").words().list().join(" ")
     == "│ a Picture books children's × at 100,100 north 99999.99 m 99999.99 m │"
 }
+
+// There's a double-sided case at 2,3, and B is about to be pinned. The cursor is at 2,3.
+fn pinning_b() -> Librarian {
+  var librarian = Librarian.new(two_rows([100, 100]))
+  librarian.press("ljjd2{down}p")
+  librarian
+}
+
+test "where there's no face Enter only says so, and Esc goes back with nothing changed" {
+  var librarian = pinning_b()
+  before = copy librarian.app.plan
+  librarian.press("{right.repeat(6)}{down}")
+  expect librarian.screen.contains("m, at 8,4") and librarian.screen.contains("to pin B.")
+  librarian.press("\t\r")
+  expect librarian.screen.contains("There's no face here")
+    and librarian.screen.contains("m, at 8,4")
+  librarian.press(each("", "hhhhhhk") + "\x1b")
+  expect librarian.app.plan == before and librarian.highlighted.contains(" B ")
+  expect librarian.screen.contains("Subjects, in shelf order")
+}
+
+test "Tab chooses among the faces in the front view, and Enter pins to the chosen one" {
+  var librarian = pinning_b()
+  librarian.press(up)
+  for (label, face) in [("Row 2 north", "2,3 north"), ("Row 1 south", "2,1 south")] {
+    expect librarian.highlighted.contains(label) and librarian.highlighted.count("Row") == 1
+    expect librarian.screen.contains("At {face}, Enter pins B.")
+    librarian.press("\t")
+  }
+
+  librarian.press("\r")
+  expect librarian.line_with(" B ").contains("at 2,3 north") and librarian.app.form is none
+  expect librarian.screen.contains("7.64 m is unused before this pin")
+  expect beginning(librarian.app.plan, 1) == "shelf 1 at 2,3"
+}
+
+test "the choice starts again where the cursor moves to" {
+  var librarian = pinning_b()
+  librarian.press("\tkl\r")
+  expect librarian.app.plan.subjects[1].pin == south(3)
+}
+
+test "while a face is being chosen, the other keys leave the plan alone" {
+  var librarian = pinning_b()
+  before = copy librarian.app.plan
+  librarian.press("xsrmpcuo3q")
+  expect librarian.app.plan == before and librarian.screen.contains("Enter pins B.")
+}
+
+test "c clears a pin, and pinning and clearing are each one step of undo" {
+  var librarian = pinning_b()
+  unpinned = copy librarian.app.plan
+  librarian.press("\t\r")
+  pinned = copy librarian.app.plan
+  expect pinned.subjects[1].pin?.label() == "2,3 south"
+  librarian.press("cc")
+  expect librarian.app.plan == unpinned and librarian.screen.contains("This subject has no pin.")
+  librarian.press("u")
+  expect librarian.app.plan == pinned
+  librarian.press("u")
+  expect librarian.app.plan == unpinned
+}
+
+test "there's nothing to pin in an empty list" { expect after("2pc").app.page is :subjects }
