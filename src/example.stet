@@ -1,8 +1,10 @@
 // A small branch library to try things on. It has one leap, and too many children's books.
 import ./collection { Subject }
-import ./floor { Case, Floor, Shelving }
+import ./floor { Case, Face, Floor, Shelving }
 import ./grid { Direction, Room, Square }
 import ./plan { Plan }
+
+const childrens_corner = Face { square: Square { x: 4, y: 8 }, direction: :north }
 
 const subjects: List<Subject> = [
   Subject { name: "Fiction", length: 4752 },
@@ -12,7 +14,7 @@ const subjects: List<Subject> = [
   Subject { name: "600 Technology", length: 2100 },
   Subject { name: "700 Arts", length: 1650 },
   Subject { name: "900 History", length: 2168 },
-  Subject { name: "Picture books", length: 800, is_childrens: true },
+  Subject { name: "Picture books", length: 800, is_childrens: true, pin: childrens_corner },
   Subject { name: "Junior fiction", length: 600, is_childrens: true },
   Subject { name: "Junior facts", length: 450, is_childrens: true },
 ]
