@@ -243,6 +243,7 @@ pub fn App.stop_pinning(edit self) {
   @resume_arranging()
 }
 
+// allow(slow-guard): the pins are checked once for each change, which pours every subject anyway.
 fn App.set_pin(edit self, pin: Face?) {
   at = @selected
   @change((edit plan) => plan.subjects[at].pin = pin)
@@ -281,6 +282,7 @@ pub fn App.open_shelving(edit self) {
 
 pub fn App.open_settings(edit self) { @form = Form.for_settings(@plan.floor.room, @plan.settings) }
 
+// allow(slow-guard): its checks run once, when the form is accepted.
 fn App.apply_form(edit self, form: Form) {
   match form.purpose {
     :add_subject => {
@@ -300,7 +302,7 @@ fn App.apply_form(edit self, form: Form) {
       (settings, room) = (form.settings(), form.room(@plan.floor.smallest_room()))
       @change((edit plan) => {
         plan.settings = settings
-        plan.floor.resize(room)  // allow(slow-guard): it runs once, when the form is accepted.
+        plan.floor.resize(room)
       })
     }
   }

@@ -26,22 +26,26 @@ fn repin(edit subjects: List<Subject>, square: Square, new_pin: fn(Face) -> Face
 }
 
 // If this replaces a case, the pins on any face that it lacks are cleared.
+// allow(slow-guard): it goes through the subjects anyway.
 pub fn Plan.put_case(edit self, square: Square, case: Case) {
   @floor.place(square, case)
   repin(edit @subjects, square, face => if case.has_face(face.direction) { face } else { none })
 }
 
+// allow(slow-guard): it goes through the subjects anyway.
 pub fn Plan.remove_case(edit self, square: Square) {
   @floor.remove(square)
   repin(edit @subjects, square, _ => none)
 }
 
+// allow(slow-guard): it goes through the subjects anyway.
 pub fn Plan.turn_case(edit self, square: Square) {
   case = @floor.cases.get(square) else panic("there's a case to turn")
   @floor.place(square, Case { ..case, facing: case.facing.right() })
   repin(edit @subjects, square, face => Face { ..face, direction: face.direction.right() })
 }
 
+// allow(slow-guard): it goes through the subjects anyway.
 pub fn Plan.move_case(edit self, from: Square, to: Square) {
   require to == from or not @floor.cases.has(to)
 

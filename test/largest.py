@@ -38,32 +38,56 @@ def check_printout(text, faces):
     assert text.count("│ ROW ") == SIDE
 
 
+def type_into(name, keys):
+    keyboard, terminal = pty.openpty()
+    fcntl.ioctl(terminal, termios.TIOCSWINSZ, struct.pack("4H", 60, 200, 0, 0))
+    program = subprocess.Popen([os.environ["PROGRAM"], name], stdin=terminal, stdout=terminal)
+    os.close(terminal)
+
+    screen = b""
+    while b"breaks" not in screen:
+        screen += os.read(keyboard, 65536)
+
+    os.write(keyboard, keys)
+    try:
+        while os.read(keyboard, 65536):
+            pass
+    except OSError:
+        pass  # On Linux, this is how a read says that the program has closed the terminal.
+
+    assert program.wait() == 0
+
+
 # The last run of cases has one side against the wall.
 faces = 2 * len(cases) - (SIDE - 1)
 command = [os.environ["PROGRAM"], "plan.json"]
 check_printout(subprocess.check_output(command + ["--print"]).decode(), faces)
 
-keyboard, terminal = pty.openpty()
-fcntl.ioctl(terminal, termios.TIOCSWINSZ, struct.pack("4H", 60, 200, 0, 0))
-program = subprocess.Popen(command, stdin=terminal, stdout=terminal)
-os.close(terminal)
-
-screen = b""
-while b"breaks" not in screen:
-    screen += os.read(keyboard, 65536)
-
 # Remove the first case, visit a break and each page, print the signs, and quit.
-os.write(keyboard, b"ljxn23pq")
-try:
-    while os.read(keyboard, 65536):
-        pass
-except OSError:
-    pass  # On Linux, this is how a read says that the program has closed the terminal.
-
-assert program.wait() == 0
+type_into("plan.json", b"ljxn23pq")
 with open("signs.txt", encoding="utf-8") as file:
     check_printout(file.read(), faces - 2)
 with open("plan.json") as file:
     assert len(json.load(file)["floor"]["cases"]) == len(cases) - 1
 with open("plan.json.before-1") as file:
     assert file.read() == opened
+
+# The same room with starts and pins. Most of the pins are ignored, since the path skips about.
+for n, subject in enumerate(subjects):
+    subject["start"] = ["new_row", "new_case", "new_shelf"][n % 3]
+    if n % 2 == 1:
+        subject["pin"] = {"square": cases[n // 2 % len(cases)][0], "direction": "north"}
+with open("pinned.json", "w") as file:
+    json.dump({"floor": floor, "subjects": subjects}, file)
+
+text = subprocess.check_output([os.environ["PROGRAM"], "pinned.json", "--print"]).decode()
+totals = dict(re.findall(r"^(Shelved|Overflow): (\S+) m$", text, re.M))
+assert Decimal(totals["Shelved"]) + Decimal(totals["Overflow"]) == 100_000, totals
+assert Decimal(totals["Shelved"]) > 0 and text.endswith("is out of order\n"), totals
+
+# Remove the first case and its two pins, pin the first subject beside it, and quit.
+type_into("pinned.json", b"ljx2pl\rq")
+with open("pinned.json") as file:
+    saved = json.load(file)["subjects"]
+assert saved[0]["pin"] == {"square": {"x": 2, "y": 1}, "direction": "north"}, saved[0]
+assert sum("pin" in subject for subject in saved) == len(subjects) // 2 - 2 + 1
