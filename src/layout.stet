@@ -5,7 +5,7 @@ import ./breaks { Break }
 import ./floor { Face, Shelving }
 import ./pins { PinStatus }
 import ./plan { Plan }
-import ./pour { Bounds, Piece, Placement, Shelf }
+import ./pour { Bounds, Piece, Placement, Shelf, Spot }
 import ./route
 import ./rows { Row }
 import ./shelf_rules
@@ -36,12 +36,16 @@ pub fn Bay.subject_at(self, centimetres: Size) -> Size? {
   none
 }
 
+// One shelf of the bay that has this turn on the path.
+pub data Place { turn: Size, level: Size }
+
 pub data Layout {
   // These are in the order of the path.
   bays: List<Bay>,
   turn_of: Map<Face, Size>,
   // There's one of each of these for each subject.
   pins: List<PinStatus>,
+  starts: List<Place>,  // The path's end has the turn after the last bay's.
   placements: List<Placement>,
   rows: List<Row>,
   // Every face has a row, even if it's off the path.
@@ -103,14 +107,12 @@ fn shelf_at(shelving: Shelving, level: Size) -> Shelf {
   Shelf { width: shelving.width, top: shelving.top_of(level), level }
 }
 
-// One shelf of the bay that has this turn on the path.
-data Place { turn: Size, level: Size }
-
 // The shelves in the order that they fill, and where each one is.
 data Line { shelves: List<Shelf> = [], places: List<Place> = [] }
 
 fn line_up(bays: [Bay], row_of: Map<Face, Size>) -> Line {
   claim is_true_to_bays(result, bays)
+  claim is_true_to_rows(result, bays, row_of)
   claim run_forward(result.places)
   claim has_every_shelf(result.places, bays)
 
@@ -126,17 +128,44 @@ fn line_up(bays: [Bay], row_of: Map<Face, Size>) -> Line {
   line
 }
 
+// Returns where the bay that has this turn begins, in the line of shelves.
+fn first_shelf(turn: Size, places: [Place]) -> Size {
+  proved require run_forward(places)
+  claim is_first_shelf(result, turn, places)
+
+  places.partition_point(place => place.turn < turn)
+}
+
 fn bounds_of(statuses: [PinStatus], places: [Place]) -> List<Bounds> {
+  proved require run_forward(places) and pins.are_in_order(statuses)
+  claim are_true_to_pins(result, statuses, places)
+  claim pour.are_chained(result, places.size)
+
   var bounds = List.filled(statuses.size, Bounds { pin: none, end: 0 }), end: Size = places.size
   for at, status in reverse statuses {
-    bounds[at].end = end
-    if status is :works(turn) {
-      end = places.partition_point(place => place.turn < turn)
-      bounds[at].pin = end
+    invariant bounds.size == statuses.size
+    invariant end
+      == (if at < bounds.size { bounds[at].pin else bounds[at].end } else { places.size })
+    invariant is_end(end, at - 1, statuses, places)
+    invariant every done in at..bounds.size {
+      is_true_to_pin(bounds[done], done, statuses, places)
+        and (bounds[done].pin else bounds[done].end) <= bounds[done].end
+        and (done == at or bounds[done - 1].end == (bounds[done].pin else bounds[done].end))
     }
+
+    pin: Size? = if status is :works(turn) { first_shelf(turn, places) } else { none }
+    bounds[at] = Bounds { pin, end }
+    end = pin else end
   }
 
   bounds
+}
+
+fn starts_of(placements: [Placement], places: [Place], bay_count: Size) -> List<Place> {
+  claim are_starts_of(result, placements, places, bay_count)
+
+  path_end = Place { turn: bay_count, level: 0 }
+  placements.map(placement => places.get(placement.from.shelf) else path_end)
 }
 
 fn add_stretch(edit bays: List<Bay>, turn: Size, stretch: Stretch) {
@@ -195,7 +224,18 @@ pub fn Layout.of(plan: Plan) -> Layout {
   claim shelf_rules.are_in_order(result.bays)
   claim shelf_rules.are_packed_left(result.bays)
   claim every at, placement in result.placements {
-    shelf_rules.wastes_no_shelf(at, placement.overflow, result.bays, plan)
+    shelf_rules.wastes_no_shelf(
+      at, placement.overflow, result.bays, result.starts, result.pins, plan,
+    )
+  }
+
+  claim result.pins.size == result.starts.size == plan.subjects.size
+  claim pins.are_right(result.pins, plan.subjects, result.turn_of)
+  claim shelf_rules.keep_to_starts(result.bays, result.starts, result.pins)
+  claim every at, subject in plan.subjects {
+    shelf_rules.starts_as_told(
+      at, subject.start, result.starts, result.pins, result.bays, result.row_of,
+    )
   }
 
   // Every centimetre is either on a case or reported as overflow.
@@ -217,8 +257,17 @@ pub fn Layout.of(plan: Plan) -> Layout {
   bounds = bounds_of(statuses, line.places)
   placements = pour.pour(line.shelves, plan.subjects, bounds, plan.settings)
   shelve(edit bays, line.places, placements)
-  proof no_gap_is_left(bays, line.places, placements)
-  proof no_shelf_is_wasted(bays, line, placements, plan)
+  starts = starts_of(placements, line.places, bays.size)
+  spec work = Work { bays, line, row_of, statuses, bounds, placements, starts }
+  prove is_as_poured(work, plan)
+  proof no_gap_is_left(work, plan)
+  proof no_shelf_is_wasted(work, plan)
+  proof books_keep_to_starts(work, plan)
+  prove every at, subject in plan.subjects {
+    shelf_rules.starts_as_told(at, subject.start, starts, statuses, bays, row_of)
+  } by {
+    subject_starts_as_told(work, plan, at)
+  }
 
   rows_of_subject = rows_by_subject(bays, row_of, plan.subjects.size)
   sequence = bays.filter_map(bay => if bay.stretches.is_empty() { none } else { bay.face })
@@ -226,6 +275,7 @@ pub fn Layout.of(plan: Plan) -> Layout {
     bays,
     turn_of,
     pins: statuses,
+    starts,
     placements,
     rows: all_rows,
     row_of,

@@ -20,8 +20,8 @@ pub data Piece { shelf: Size, start: Size, end: Size }
 
 pub fn Piece.length(self) -> Int { @end - @start }
 
-// Where one subject landed. The next subject carries on from `reached`.
-pub data Placement { pieces: List<Piece>, overflow: Length, reached: Spot }
+// Where one subject landed. It was poured from `from`, and pouring has then got to `reached`.
+pub data Placement { from: Spot, pieces: List<Piece>, overflow: Length, reached: Spot }
 
 spec fn comes_before(first: Piece, second: Piece) -> Bool {
   first.shelf < second.shelf or (first.shelf == second.shelf and first.end <= second.start)
@@ -71,11 +71,11 @@ spec fn is_allowed(piece: Piece, shelves: [Shelf], subject: Subject, settings: S
 }
 
 // The placement has reached the end of its last piece, or is still where it began if it has none.
-spec fn stops_at_last_book(placement: Placement, from: Spot) -> Bool {
+spec fn stops_at_last_book(placement: Placement) -> Bool {
   if placement.pieces.last() is some(last) {
     placement.reached.shelf == last.shelf and placement.reached.offset == last.end
   } else {
-    placement.reached == from
+    placement.reached == placement.from
   }
 }
 
@@ -95,11 +95,12 @@ pub spec fn is_used_up(
 
 spec fn has_no_room_after(
   spot: Spot,
+  end: Int,
   shelves: [Shelf],
   subject: Subject,
   settings: Settings,
 ) -> Bool {
-  every index in spot.shelf..shelves.size { is_used_up(shelves, index, spot, subject, settings) }
+  every index in spot.shelf..end { is_used_up(shelves, index, spot, subject, settings) }
 }
 
 // Each piece starts right after the last book, or at the left end of a later shelf.
@@ -119,13 +120,12 @@ pub spec fn fills(pieces: [Piece], shelves: [Shelf], index: Int, settings: Setti
 // The subject filled every shelf that it went past, apart from those that could take none of it.
 spec fn skips_nothing(
   placement: Placement,
-  from: Spot,
   shelves: [Shelf],
   subject: Subject,
   settings: Settings,
 ) -> Bool {
-  every index in from.shelf..placement.reached.shelf {
-    is_used_up(shelves, index, from, subject, settings)
+  every index in placement.from.shelf..placement.reached.shelf {
+    is_used_up(shelves, index, placement.from, subject, settings)
       or fills(placement.pieces, shelves, index, settings)
   }
 }
@@ -144,24 +144,33 @@ fn Shelf.suits(self, subject: Subject, settings: Settings) -> Bool {
 
 // A shelf is only passed over once a book has gone on a later one. So children's books that have no
 // low shelf left don't use up the high shelves for the subjects after them.
-fn pour_subject(shelves: [Shelf], subject: Subject, settings: Settings, from: Spot) -> Placement {
+fn pour_subject(
+  shelves: [Shelf],
+  subject: Subject,
+  settings: Settings,
+  from: Spot,
+  end: Size,
+) -> Placement {
+  require end <= shelves.size
+  claim result.from == from
   claim length_of(result.pieces) + result.overflow == subject.length
   claim is_in_order(result.pieces)
   claim every piece in result.pieces {
     is_allowed(piece, shelves, subject, settings)
       and starts_after(piece, from)
+      and piece.shelf < end
       and ends_by(piece, result.reached)
   }
 
   claim is_packed_left(result.pieces, from)
-  claim skips_nothing(result, from, shelves, subject, settings)
-  claim stops_at_last_book(result, from)
+  claim skips_nothing(result, shelves, subject, settings)
+  claim stops_at_last_book(result)
   claim if result.overflow > 0 {
-    has_no_room_after(result.reached, shelves, subject, settings)
+    has_no_room_after(result.reached, end, shelves, subject, settings)
   }
 
   var pieces = List<Piece>(), left: Length = subject.length, reached = from
-  for index in from.shelf..shelves.size {
+  for index in from.shelf..end {
     // Whatever isn't on a shelf yet is in `left`, which becomes the overflow.
     invariant length_of(pieces) + left == subject.length
     invariant every piece in pieces { piece.shelf < index }
@@ -181,7 +190,7 @@ fn pour_subject(shelves: [Shelf], subject: Subject, settings: Settings, from: Sp
     }
   }
 
-  Placement { pieces, overflow: left, reached }
+  Placement { from, pieces, overflow: left, reached }
 }
 
 // Whether an empty shelf, with no books after it, is the kind of place that this start asks for.
@@ -193,41 +202,140 @@ fn Shelf.can_begin(self, start: Start, used_rows: Set<Size>) -> Bool {
   }
 }
 
-// Returns where a subject with this start begins. If there's no such place, that's the end of the
-// shelves, so that it overflows and so do those after it.
-fn go_on(shelves: [Shelf], start: Start, used_rows: Set<Size>, reached: Spot) -> Spot {
+pub spec fn first_empty_shelf(reached: Spot) -> Int {
+  if reached.offset == 0 { reached.shelf } else { reached.shelf + 1 }
+}
+
+// Returns where a subject with this start begins. If there's no such place before `end`, that's
+// where it begins, so that it overflows and so do those after it.
+fn go_on(shelves: [Shelf], start: Start, used_rows: Set<Size>, reached: Spot, end: Size) -> Spot {
+  proved require first_empty_shelf(reached) <= end <= shelves.size
+  claim if start is :straight_on {
+    result == reached
+  } else {
+    result.offset == 0
+      and first_empty_shelf(reached) <= result.shelf <= end
+      and (result.shelf == end or shelves[result.shelf].can_begin(start, used_rows))
+      and every index in first_empty_shelf(reached)..result.shelf {
+        not shelves[index].can_begin(start, used_rows)
+      }
+  }
+
   if start is :straight_on { return reached }
-  var index = if reached.offset == 0 { reached.shelf } else { reached.shelf + 1 }
-  while index < shelves.size and not shelves[index].can_begin(start, used_rows) { index += 1 }
-  Spot { shelf: index, offset: 0 }
+  first = if reached.offset == 0 { reached.shelf } else { reached.shelf + 1 }
+  for index in first..end {
+    if shelves[index].can_begin(start, used_rows) { return Spot { shelf: index, offset: 0 } }
+  }
+
+  Spot { shelf: end, offset: 0 }
 }
 
 const first_spot = Spot { shelf: 0, offset: 0 }
 
-// Where the subject at this position carries on from.
-pub spec fn start_of(placements: [Placement], at: Int) -> Spot {
+// Where pouring has got to, before the subject at this position.
+pub spec fn reached_before(placements: [Placement], at: Int) -> Spot {
   if 0 < at <= placements.size { placements[at - 1].reached } else { first_spot }
 }
 
-// Each subject carries on from the last book that was shelved, and leaves no gap on a shelf.
-pub spec fn follow_on(placements: [Placement]) -> Bool {
-  every at, placement in placements {
-    is_packed_left(placement.pieces, start_of(placements, at))
-      and stops_at_last_book(placement, start_of(placements, at))
+// A subject before this position has books in the row.
+pub spec fn is_row_used(row: Int, placements: [Placement], at: Int, shelves: [Shelf]) -> Bool {
+  any earlier, placement in placements {
+    earlier < at and any piece in placement.pieces {
+      piece.shelf < shelves.size and shelves[piece.shelf].row == row
+    }
   }
 }
 
-// No subject goes past a shelf that could take more of it, or overflows while one is left.
+pub spec fn is_start(
+  start: Start,
+  index: Int,
+  placements: [Placement],
+  at: Int,
+  shelves: [Shelf],
+) -> Bool {
+  0 <= index < shelves.size and match start {
+    :straight_on | :new_shelf => true
+    :new_case => shelves[index].level == 0
+    :new_row =>
+      shelves[index].level == 0 and not is_row_used(shelves[index].row, placements, at, shelves)
+  }
+}
+
+// The subject at this position is poured from its pin, or else from the first place for its start.
+pub spec fn begins_at(
+  from: Spot,
+  placements: [Placement],
+  at: Int,
+  shelves: [Shelf],
+  start: Start,
+  bounds: Bounds,
+) -> Bool {
+  if bounds.pin is some(shelf) { return from.shelf == shelf and from.offset == 0 }
+  reached = reached_before(placements, at)
+  if start is :straight_on { return from == reached }
+  from.offset == 0
+    and first_empty_shelf(reached) <= from.shelf <= bounds.end
+    and (from.shelf == bounds.end or is_start(start, from.shelf, placements, at, shelves))
+    and every index in first_empty_shelf(reached)..from.shelf {
+      not is_start(start, index, placements, at, shelves)
+    }
+}
+
+pub spec fn begin_as_told(
+  placements: [Placement],
+  shelves: [Shelf],
+  subjects: [Subject],
+  bounds: [Bounds],
+) -> Bool {
+  placements.size <= subjects.size
+    and placements.size <= bounds.size
+    and every at, placement in placements {
+      begins_at(placement.from, placements, at, shelves, subjects[at].start, bounds[at])
+    }
+}
+
+// Each subject leaves no gap on a shelf, and pouring gets as far as its last book.
+pub spec fn follow_on(placements: [Placement]) -> Bool {
+  every placement in placements {
+    is_packed_left(placement.pieces, placement.from) and stops_at_last_book(placement)
+  }
+}
+
+// Pouring never goes back, and no subject's books are outside its bounds.
+pub spec fn stay_in_bounds(placements: [Placement], bounds: [Bounds]) -> Bool {
+  placements.size <= bounds.size and every at, placement in placements {
+    reached_before(placements, at).shelf <= placement.from.shelf <= placement.reached.shelf
+      and first_empty_shelf(placement.reached) <= bounds[at].end
+      and (every piece in placement.pieces { placement.from.shelf <= piece.shelf < bounds[at].end })
+      and every earlier in 0..at {
+        placements[earlier].from.shelf <= placement.from.shelf
+          and every piece in placements[earlier].pieces {
+            ends_by(piece, reached_before(placements, at))
+          }
+      }
+  }
+}
+
+// No subject goes past a shelf that could take more of it, or overflows while one is left to it.
 pub spec fn waste_nothing(
   placements: [Placement],
   shelves: [Shelf],
   subjects: [Subject],
+  bounds: [Bounds],
   settings: Settings,
 ) -> Bool {
-  placements.size == subjects.size and every at, placement in placements {
-    skips_nothing(placement, start_of(placements, at), shelves, subjects[at], settings)
+  placements.size == subjects.size == bounds.size and every at, placement in placements {
+    skips_nothing(placement, shelves, subjects[at], settings)
       and (placement.overflow == 0
-        or has_no_room_after(placement.reached, shelves, subjects[at], settings))
+        or has_no_room_after(placement.reached, bounds[at].end, shelves, subjects[at], settings))
+  }
+}
+
+// A pin is where the subjects before it end, and those that follow it share its end.
+pub spec fn are_chained(bounds: [Bounds], shelf_count: Int) -> Bool {
+  every at, own in bounds {
+    (own.pin else own.end) <= own.end <= shelf_count
+      and (at == 0 or bounds[at - 1].end == (own.pin else own.end))
   }
 }
 
@@ -238,6 +346,7 @@ pub fn pour(
   bounds: [Bounds],
   settings: Settings,
 ) -> List<Placement> {
+  proved require bounds.size == subjects.size and are_chained(bounds, shelves.size)
   claim result.size == subjects.size
 
   // Every centimetre is either placed or reported as overflow.
@@ -252,24 +361,35 @@ pub fn pour(
     every piece in placement.pieces { is_allowed(piece, shelves, subjects[at], settings) }
   }
 
+  claim begin_as_told(result, shelves, subjects, bounds)
+  claim stay_in_bounds(result, bounds)
   claim follow_on(result)
-  claim waste_nothing(result, shelves, subjects, settings)
+  claim waste_nothing(result, shelves, subjects, bounds, settings)
 
   var placements = List<Placement>(), reached = first_spot, used_rows = Set<Size>()
   for at, subject in subjects {
     invariant reached == (placements.last()?.reached else first_spot)
     invariant every placement in placements {
-      every piece in placement.pieces { ends_by(piece, reached) }
+      placement.from.shelf <= reached.shelf
+        and every piece in placement.pieces { ends_by(piece, reached) }
     }
 
-    open = shelves[..bounds[at].end]
-    from = match bounds[at].pin {
+    invariant every row: Size {
+      used_rows.has(row) == is_row_used(row, placements, at, shelves)
+    }
+
+    invariant begin_as_told(placements, shelves, subjects, bounds)
+    invariant stay_in_bounds(placements, bounds)
+
+    Bounds { pin, end } = bounds[at]
+    from = match pin {
       some(shelf) => Spot { shelf, offset: 0 }
-      none => go_on(open, subject.start, used_rows, reached)
+      none => go_on(shelves, subject.start, used_rows, reached, end)
     }
 
-    placement = pour_subject(open, subject, settings, from)
-    for piece in placement.pieces { used_rows.add(shelves[piece.shelf].row) }
+    prove begins_at(from, placements, at, shelves, subject.start, bounds[at])
+    placement = pour_subject(shelves, subject, settings, from, end)
+    used_rows.extend(placement.pieces.map(piece => shelves[piece.shelf].row))
     reached = placement.reached
     placements.push(placement)
   }

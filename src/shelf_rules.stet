@@ -2,8 +2,10 @@
 //
 // They do their own arithmetic, and call none of the code that they judge, so that a slip there
 // can't change them too.
-import ./floor { Shelving }
-import ./layout { Bay, Stretch }
+import ./collection { Start }
+import ./floor { Face, Shelving }
+import ./layout { Bay, Place, Stretch }
+import ./pins { PinStatus }
 import ./plan { Plan }
 
 // Each bay is a face of a case on the floor, and has that case's shelves.
@@ -110,12 +112,119 @@ pub spec fn is_closed_to(subject: Int, bays: [Bay], turn: Int, level: Int, plan:
     or any earlier in 0..subject { goes_past(bays, earlier, turn, level) }
 }
 
-// A subject only goes past a shelf that's closed to it, and only overflows if all of them are.
-pub spec fn wastes_no_shelf(subject: Int, overflow: Int, bays: [Bay], plan: Plan) -> Bool {
+// ## Starts and pins
+// `starts` has the shelf from which each subject was poured, and `starts_as_told` says which that
+// is.
+
+pub spec fn comes_before(turn: Int, level: Int, place: Place) -> Bool {
+  turn < place.turn or (turn == place.turn and level < place.level)
+}
+
+// A later subject has a working pin on this face, or on one before it.
+pub spec fn is_kept_for_later(subject: Int, turn: Int, pins: [PinStatus]) -> Bool {
+  any later, pin in pins { later > subject and pin is :works(pinned) and pinned <= turn }
+}
+
+// The shelf is before the start of this subject, or of an earlier one, that was told where to
+// start.
+pub spec fn is_skipped(
+  subject: Int,
+  turn: Int,
+  level: Int,
+  starts: [Place],
+  pins: [PinStatus],
+  plan: Plan,
+) -> Bool {
+  starts.size == pins.size == plan.subjects.size and any told, start in starts {
+    told <= subject
+      and (pins[told] is :works(_) or plan.subjects[told].start is not :straight_on)
+      and comes_before(turn, level, start)
+  }
+}
+
+// No book stands before its subject's start or an earlier one's, or on or after a later one's pin.
+pub spec fn keep_to_starts(bays: [Bay], starts: [Place], pins: [PinStatus]) -> Bool {
+  every turn, bay in bays {
+    every stretch in bay.stretches {
+      not is_kept_for_later(stretch.subject, turn, pins) and every told, start in starts {
+        if told <= stretch.subject { not comes_before(turn, stretch.level, start) }
+      }
+    }
+  }
+}
+
+// The face was empty when this subject's turn came.
+pub spec fn is_empty_for(subject: Int, bay: Bay) -> Bool {
+  every stretch in bay.stretches { stretch.subject >= subject }
+}
+
+// Pouring hasn't got past this shelf, and it's the kind of place that the subject's start asks for.
+pub spec fn is_place_for(
+  subject: Int,
+  start: Start,
+  turn: Int,
+  level: Int,
+  bays: [Bay],
+  row_of: Map<Face, Size>,
+) -> Bool {
+  bay = bays.get(turn) else return false
+  level < bay.shelving.shelves
+    and (every earlier in 0..subject { not goes_past(bays, earlier, turn, level) })
+    and match start {
+      :straight_on => true
+      :new_shelf => every stretch in bay.stretches {
+        stretch.subject >= subject or stretch.level != level
+      }
+      :new_case => level == 0 and is_empty_for(subject, bay)
+      :new_row => level == 0 and every other in bays {
+        row_of.get(other.face) != row_of.get(bay.face) or is_empty_for(subject, other)
+      }
+    }
+}
+
+// A subject with a working pin starts at the top of that face. Any other goes on from the start of
+// the one before it, to the first place for its own, or else to the next pin or the path's end.
+pub spec fn starts_as_told(
+  subject: Int,
+  start: Start,
+  starts: [Place],
+  pins: [PinStatus],
+  bays: [Bay],
+  row_of: Map<Face, Size>,
+) -> Bool {
+  own = starts.get(subject) else return false
+  if pins.get(subject) is some(:works(turn)) { return own.turn == turn and own.level == 0 }
+  previous = starts.get(subject - 1) else Place { turn: 0, level: 0 }
+  not comes_before(own.turn, own.level, previous)
+    and (is_place_for(subject, start, own.turn, own.level, bays, row_of)
+      or is_kept_for_later(subject, own.turn, pins)
+      or own.turn == bays.size)
+    and every turn, bay in bays {
+      every level in 0..bay.shelving.shelves {
+        if comes_before(turn, level, own) and not comes_before(turn, level, previous) {
+          not is_place_for(subject, start, turn, level, bays, row_of)
+            and not is_kept_for_later(subject, turn, pins)
+        }
+      }
+    }
+}
+
+// A subject only goes past a shelf that's closed to it, or that a start or a pin keeps it off. It
+// only overflows if that's so of all of them.
+pub spec fn wastes_no_shelf(
+  subject: Int,
+  overflow: Int,
+  bays: [Bay],
+  starts: [Place],
+  pins: [PinStatus],
+  plan: Plan,
+) -> Bool {
   every turn, bay in bays {
     every level in 0..bay.shelving.shelves {
       if overflow > 0 or goes_past(bays, subject, turn, level) {
         is_closed_to(subject, bays, turn, level, plan)
+          or is_skipped(subject, turn, level, starts, pins, plan)
+          or is_kept_for_later(subject, turn, pins)
       }
     }
   }

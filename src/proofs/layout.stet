@@ -8,8 +8,15 @@ spec fn is_true_to_bays(line: Line, bays: [Bay]) -> Bool {
   line.shelves.size == line.places.size and every index, place in line.places {
     place.turn < bays.size
       and place.level < bays[place.turn].shelving.shelves
+      and line.shelves[index].level == place.level
       and line.shelves[index].width == bays[place.turn].shelving.width
       and line.shelves[index].top == shelf_rules.height_of(bays[place.turn].shelving, place.level)
+  }
+}
+
+spec fn is_true_to_rows(line: Line, bays: [Bay], row_of: Map<Face, Size>) -> Bool {
+  line.shelves.size == line.places.size and every index, place in line.places {
+    place.turn < bays.size and row_of.get(bays[place.turn].face) == line.shelves[index].row
   }
 }
 
@@ -94,57 +101,155 @@ spec fn hold_every_piece(bays: [Bay], places: [Place], placements: [Placement]) 
   }
 }
 
+// ## Pins and starts
+
+spec fn is_first_shelf(shelf: Int, turn: Int, places: [Place]) -> Bool {
+  0 <= shelf <= places.size
+    and every index, place in places { (index < shelf) == (place.turn < turn) }
+}
+
+// The shelves from `end` on are just those that a later pin keeps from this subject.
+spec fn is_end(end: Int, subject: Int, statuses: [PinStatus], places: [Place]) -> Bool {
+  0 <= end <= places.size and every index, place in places {
+    (index >= end) == shelf_rules.is_kept_for_later(subject, place.turn, statuses)
+  }
+}
+
+spec fn is_true_to_pin(own: Bounds, subject: Int, statuses: [PinStatus], places: [Place]) -> Bool {
+  is_end(own.end, subject, statuses, places) and match statuses.get(subject) {
+    some(:works(turn)) => own.pin is some(shelf) and is_first_shelf(shelf, turn, places)
+    else => own.pin is none
+  }
+}
+
+spec fn are_true_to_pins(bounds: [Bounds], statuses: [PinStatus], places: [Place]) -> Bool {
+  bounds.size == statuses.size
+    and every subject, own in bounds { is_true_to_pin(own, subject, statuses, places) }
+}
+
+spec fn are_starts_of(
+  starts: [Place],
+  placements: [Placement],
+  places: [Place],
+  bay_count: Int,
+) -> Bool {
+  starts.size == placements.size and every subject, start in starts {
+    shelf = placements[subject].from.shelf
+    if shelf < places.size {
+      start == places[shelf]
+    } else {
+      start.turn == bay_count and start.level == 0
+    }
+  }
+}
+
+// All that `Layout.of` has worked out, once the books are in their bays.
+spec data Work {
+  bays: List<Bay>,
+  line: Line,
+  row_of: Map<Face, Size>,
+  statuses: List<PinStatus>,
+  bounds: List<Bounds>,
+  placements: List<Placement>,
+  starts: List<Place>,
+}
+
+spec fn is_as_poured(work: Work, plan: Plan) -> Bool {
+  Work { bays, line, row_of, statuses, bounds, placements, starts } = work
+  is_true_to_bays(line, bays)
+    and is_true_to_rows(line, bays, row_of)
+    and run_forward(line.places)
+    and has_every_shelf(line.places, bays)
+    and (every status in statuses {
+      if status is :works(turn) { turn < bays.size }
+    })
+    and are_true_to_pins(bounds, statuses, line.places)
+    and pour.are_in_order(placements)
+    and (every placement in placements {
+      every piece in placement.pieces { piece.start < piece.end }
+    })
+    and pour.follow_on(placements)
+    and pour.begin_as_told(placements, line.shelves, plan.subjects, bounds)
+    and pour.stay_in_bounds(placements, bounds)
+    and pour.waste_nothing(placements, line.shelves, plan.subjects, bounds, plan.settings)
+    and hold_only_pieces(bays, line.places, placements)
+    and hold_every_piece(bays, line.places, placements)
+    and are_starts_of(starts, placements, line.places, bays.size)
+}
+
 // ## Gaps
 
-// A subject starts at the very beginning, or where a piece of an earlier one ends.
-spec fn starts_at_a_book(placements: [Placement], subject: Int) -> Bool {
-  from = pour.start_of(placements, subject)
-  (from.shelf == 0 and from.offset == 0) or any earlier, placement in placements {
+// A piece of a subject before this one ends at the spot.
+spec fn is_at_a_book(spot: Spot, placements: [Placement], subject: Int) -> Bool {
+  any earlier, placement in placements {
     earlier < subject
-      and any piece in placement.pieces { piece.shelf == from.shelf and piece.end == from.offset }
+      and any piece in placement.pieces { piece.shelf == spot.shelf and piece.end == spot.offset }
   }
 }
 
-proof fn carries_on_from_a_book(placements: [Placement], subject: Int) {
-  require pour.follow_on(placements), 0 <= subject < placements.size
-  claim starts_at_a_book(placements, subject)
-
-  if subject > 0 { carries_on_from_a_book(placements, subject - 1) }
+// A subject is poured from the very beginning, from where a piece of an earlier one ends, or from
+// the shelf at which it or an earlier one was told to start.
+spec fn has_an_origin(work: Work, plan: Plan, subject: Int) -> Bool {
+  placement = work.placements.get(subject) else return false
+  from = placement.from
+  is_at_a_book(from, work.placements, subject)
+    or (from.offset == 0
+      and (from.shelf == 0 or any told, other in work.placements {
+        told <= subject
+          and other.from == from
+          and (work.statuses.get(told) is some(:works(_))
+            or plan.subjects.get(told)?.start != :straight_on)
+      }))
 }
 
-proof fn no_gap_is_left(bays: [Bay], places: [Place], placements: [Placement]) {
-  require pour.follow_on(placements)
-  require hold_only_pieces(bays, places, placements), hold_every_piece(bays, places, placements)
-  claim shelf_rules.are_packed_left(bays)
+proof fn carries_on(work: Work, plan: Plan, subject: Int) {
+  require is_as_poured(work, plan), 0 <= subject < work.placements.size
+  claim has_an_origin(work, plan, subject)
 
-  prove every subject in 0..placements.size { starts_at_a_book(placements, subject) }
+  if subject > 0 { carries_on(work, plan, subject - 1) }
 }
 
-proof fn no_shelf_is_wasted(bays: [Bay], line: Line, placements: [Placement], plan: Plan) {
-  require is_true_to_bays(line, bays), run_forward(line.places), has_every_shelf(line.places, bays)
-  require pour.follow_on(placements), pour.are_in_order(placements)
-  require pour.waste_nothing(placements, line.shelves, plan.subjects, plan.settings)
-  require hold_only_pieces(bays, line.places, placements)
-  require hold_every_piece(bays, line.places, placements)
-  claim every subject, placement in placements {
-    shelf_rules.wastes_no_shelf(subject, placement.overflow, bays, plan)
+proof fn no_gap_is_left(work: Work, plan: Plan) {
+  require is_as_poured(work, plan)
+  claim shelf_rules.are_packed_left(work.bays)
+
+  prove every subject, placement in work.placements {
+    placement.from.offset == 0 or is_at_a_book(placement.from, work.placements, subject)
+  } by {
+    carries_on(work, plan, subject)
+  }
+}
+
+proof fn no_shelf_is_wasted(work: Work, plan: Plan) {
+  require is_as_poured(work, plan)
+  claim every subject, placement in work.placements {
+    shelf_rules.wastes_no_shelf(
+      subject, placement.overflow, work.bays, work.starts, work.statuses, plan,
+    )
   }
 
+  Work { bays, line, statuses, bounds, placements, starts, .. } = work
   prove every subject, placement in placements {
     every index, place in line.places {
       if placement.overflow > 0 or shelf_rules.goes_past(bays, subject, place.turn, place.level) {
         shelf_rules.is_closed_to(subject, bays, place.turn, place.level, plan)
+          or shelf_rules.is_skipped(subject, place.turn, place.level, starts, statuses, plan)
+          or shelf_rules.is_kept_for_later(subject, place.turn, statuses)
       }
     }
   } by {
-    carries_on_from_a_book(placements, subject)
-    from = pour.start_of(placements, subject)
+    carries_on(work, plan, subject)
+    from = placement.from
     bay = bays[place.turn]
     prove placement.overflow > 0 or index < placement.reached.shelf
-    if index < from.shelf {
+    if index >= bounds[subject].end {
+      prove shelf_rules.is_kept_for_later(subject, place.turn, statuses)
+    } else if index < from.shelf and is_at_a_book(from, placements, subject) {
       prove any earlier in 0..subject {
         shelf_rules.goes_past(bays, earlier, place.turn, place.level)
       }
+    } else if index < from.shelf {
+      prove shelf_rules.is_skipped(subject, place.turn, place.level, starts, statuses, plan)
     } else if pour.fills(placement.pieces, line.shelves, index, plan.settings) {
       prove shelf_rules.is_filled_by(subject, bay, place.level, plan)
     } else if shelf_rules.is_within_reach(subject, bay.shelving, place.level, plan) {
@@ -154,6 +259,85 @@ proof fn no_shelf_is_wasted(bays: [Bay], line: Line, placements: [Placement], pl
       prove shelf_rules.keeps_room_to_grow(bay.shelving, 1, plan)
       prove index == from.shelf and from.offset > 0
       prove shelf_rules.is_filled_by(subject, bay, place.level, plan)
+    }
+  }
+}
+
+// ## Where each subject starts
+
+proof fn books_keep_to_starts(work: Work, plan: Plan) {
+  require is_as_poured(work, plan)
+  claim shelf_rules.keep_to_starts(work.bays, work.starts, work.statuses)
+}
+
+// Pouring has got past just the shelves before the spot that it has reached, looking no further
+// back than the start of the subject before this one.
+proof fn empty_shelves_follow_books(work: Work, plan: Plan, subject: Int, index: Int) {
+  require is_as_poured(work, plan), 0 <= subject < plan.subjects.size
+  require 0 <= index < work.line.places.size
+  require subject == 0 or work.placements[subject - 1].from.shelf <= index
+
+  spec place = work.line.places[index]
+  spec reached = pour.reached_before(work.placements, subject)
+  spec start = plan.subjects[subject].start
+  claim shelf_rules.is_place_for(subject, start, place.turn, place.level, work.bays, work.row_of)
+    == if start is :straight_on {
+      index >= reached.shelf
+    } else {
+      index >= pour.first_empty_shelf(reached)
+        and pour.is_start(start, index, work.placements, subject, work.line.shelves)
+    }
+
+  Work { bays, line, row_of, placements, .. } = work
+  if subject > 0 { carries_on(work, plan, subject - 1) }
+  prove reached.offset == 0 or is_at_a_book(reached, placements, subject)
+  prove (index < reached.shelf) == any earlier in 0..subject {
+    shelf_rules.goes_past(bays, earlier, place.turn, place.level)
+  }
+
+  prove pour.is_row_used(line.shelves[index].row, placements, subject, line.shelves)
+    == any other in bays {
+      row_of.get(other.face) == row_of.get(bays[place.turn].face)
+        and not shelf_rules.is_empty_for(subject, other)
+    }
+
+  if index >= pour.first_empty_shelf(reached) {
+    prove every stretch in bays[place.turn].stretches {
+      stretch.subject >= subject or stretch.level < place.level
+    }
+  } else if index == reached.shelf {
+    prove any stretch in bays[place.turn].stretches {
+      stretch.subject < subject and stretch.level == place.level
+    }
+  }
+}
+
+proof fn subject_starts_as_told(work: Work, plan: Plan, subject: Int) {
+  require is_as_poured(work, plan), 0 <= subject < plan.subjects.size
+  claim shelf_rules.starts_as_told(
+    subject,
+    plan.subjects[subject].start,
+    work.starts,
+    work.statuses,
+    work.bays,
+    work.row_of,
+  )
+
+  Work { bays, line, row_of, statuses, bounds, placements, starts } = work
+  start = plan.subjects[subject].start
+  from = placements[subject].from
+  if statuses[subject] is :works(turn) {
+    prove has_shelf(line.places, turn, 0)
+    prove starts[subject].turn == turn and starts[subject].level == 0
+  } else {
+    prove every index, place in line.places {
+      if (subject == 0 or placements[subject - 1].from.shelf <= index) and index <= from.shelf {
+        (shelf_rules.is_place_for(subject, start, place.turn, place.level, bays, row_of)
+            or shelf_rules.is_kept_for_later(subject, place.turn, statuses))
+          == (index == from.shelf)
+      }
+    } by {
+      empty_shelves_follow_books(work, plan, subject, index)
     }
   }
 }
