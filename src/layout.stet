@@ -143,10 +143,8 @@ fn bounds_of(statuses: [PinStatus], places: [Place]) -> List<Bounds> {
 
   var bounds = List.filled(statuses.size, Bounds { pin: none, end: 0 }), end: Size = places.size
   for at, status in reverse statuses {
-    invariant bounds.size == statuses.size
     invariant end
       == (if at < bounds.size { bounds[at].pin else bounds[at].end } else { places.size })
-    invariant is_end(end, at - 1, statuses, places)
     invariant every done in at..bounds.size {
       is_true_to_pin(bounds[done], done, statuses, places)
         and (bounds[done].pin else bounds[done].end) <= bounds[done].end
@@ -259,10 +257,8 @@ pub fn Layout.of(plan: Plan) -> Layout {
   shelve(edit bays, line.places, placements)
   starts = starts_of(placements, line.places, bays.size)
   spec work = Work { bays, line, row_of, statuses, bounds, placements, starts }
-  prove is_as_poured(work, plan)
   proof no_gap_is_left(work, plan)
   proof no_shelf_is_wasted(work, plan)
-  proof books_keep_to_starts(work, plan)
   prove every at, subject in plan.subjects {
     shelf_rules.starts_as_told(at, subject.start, starts, statuses, bays, row_of)
   } by {

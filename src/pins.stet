@@ -64,7 +64,6 @@ pub fn check(subjects: [Subject], turn_of: Map<Face, Size>) -> List<PinStatus> {
 
   var statuses = List<PinStatus>(), latest: Size? = none
   for subject in subjects {
-    invariant are_right(statuses, subjects, turn_of)
     invariant every status in statuses {
       if status is :works(turn) { latest is some(last) and turn <= last }
     }

@@ -12,7 +12,7 @@ pub data Shelf { width: ShelfWidth, top: Int, level: Size = 0, row: Size = 0 }
 pub data Spot { shelf: Size, offset: Size }
 
 // What the working pins allow a subject. `pin` is the shelf that it's pinned to. It has to stop
-// short of `end`, which is the next subject's pin that works, or else the end of the line.
+// short of `end`, which is the shelf of the next working pin, or else the end of the line.
 pub data Bounds { pin: Size?, end: Size }
 
 // The stretch of one shelf that a subject fills, between two offsets.

@@ -215,8 +215,6 @@ proof fn no_gap_is_left(work: Work, plan: Plan) {
 
   prove every subject, placement in work.placements {
     placement.from.offset == 0 or is_at_a_book(placement.from, work.placements, subject)
-  } by {
-    carries_on(work, plan, subject)
   }
 }
 
@@ -241,7 +239,8 @@ proof fn no_shelf_is_wasted(work: Work, plan: Plan) {
     carries_on(work, plan, subject)
     from = placement.from
     bay = bays[place.turn]
-    prove placement.overflow > 0 or index < placement.reached.shelf
+
+    // Each branch ends with the reason that the subject can't have this shelf.
     if index >= bounds[subject].end {
       prove shelf_rules.is_kept_for_later(subject, place.turn, statuses)
     } else if index < from.shelf and is_at_a_book(from, placements, subject) {
@@ -257,7 +256,6 @@ proof fn no_shelf_is_wasted(work: Work, plan: Plan) {
 
       // An empty shelf always takes a centimetre, so an earlier subject must have filled this one.
       prove shelf_rules.keeps_room_to_grow(bay.shelving, 1, plan)
-      prove index == from.shelf and from.offset > 0
       prove shelf_rules.is_filled_by(subject, bay, place.level, plan)
     }
   }
@@ -265,14 +263,9 @@ proof fn no_shelf_is_wasted(work: Work, plan: Plan) {
 
 // ## Where each subject starts
 
-proof fn books_keep_to_starts(work: Work, plan: Plan) {
-  require is_as_poured(work, plan)
-  claim shelf_rules.keep_to_starts(work.bays, work.starts, work.statuses)
-}
-
-// Pouring has got past just the shelves before the spot that it has reached, looking no further
-// back than the start of the subject before this one.
-proof fn empty_shelves_follow_books(work: Work, plan: Plan, subject: Int, index: Int) {
+// From the previous subject's start onward, the line of shelves and the real cases agree on where
+// this subject could start.
+proof fn places_to_start_agree(work: Work, plan: Plan, subject: Int, index: Int) {
   require is_as_poured(work, plan), 0 <= subject < plan.subjects.size
   require 0 <= index < work.line.places.size
   require subject == 0 or work.placements[subject - 1].from.shelf <= index
@@ -289,7 +282,6 @@ proof fn empty_shelves_follow_books(work: Work, plan: Plan, subject: Int, index:
     }
 
   Work { bays, line, row_of, placements, .. } = work
-  if subject > 0 { carries_on(work, plan, subject - 1) }
   prove reached.offset == 0 or is_at_a_book(reached, placements, subject)
   prove (index < reached.shelf) == any earlier in 0..subject {
     shelf_rules.goes_past(bays, earlier, place.turn, place.level)
@@ -328,7 +320,6 @@ proof fn subject_starts_as_told(work: Work, plan: Plan, subject: Int) {
   from = placements[subject].from
   if statuses[subject] is :works(turn) {
     prove has_shelf(line.places, turn, 0)
-    prove starts[subject].turn == turn and starts[subject].level == 0
   } else {
     prove every index, place in line.places {
       if (subject == 0 or placements[subject - 1].from.shelf <= index) and index <= from.shelf {
@@ -337,7 +328,7 @@ proof fn subject_starts_as_told(work: Work, plan: Plan, subject: Int) {
           == (index == from.shelf)
       }
     } by {
-      empty_shelves_follow_books(work, plan, subject, index)
+      places_to_start_agree(work, plan, subject, index)
     }
   }
 }
