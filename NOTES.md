@@ -15,6 +15,8 @@ None.
 9. Writing a spare file never replaces anything that's already there. The program never removes one, and never leaves half of one.
 10. No book of a subject, or of a later one, stands before the place where I told it to start. No earlier subject's book stands on or after a working pin's face.
 11. A plan with no starts or pins gives the same answers as it did before there were any.
+12. The shelf list says what is really on each shelf, in the plan as it is on the screen.
+13. Each subject's centimetres in the shelf list, with its overflow, add up to its length.
 
 ## Other rules
 - A face fills from its top shelf down, and is finished before the next one starts. A subject that goes straight on starts right after the one before it, on the same shelf. That's the default, in older plans too.
@@ -53,4 +55,7 @@ None.
 - A failed save is shown until the file holds the plan. If the last one fails, the plan is written beside its file, as FILE.unsaved-N, and the error names it. Only if that fails too is the plan printed as JSON. Either way the exit code is 1, unless a signal stopped the run, which then ends by that signal.
 - A signal that comes once the screen has closed is ignored, so that the last save can finish.
 - A spare file takes the lowest number from 1 whose name is free, and opens as an ordinary plan. It goes beside the name that was given, even if that's a link, and has the permissions of any new file.
-- Writing the signs replaces their file, unless it holds a valid plan or is where this plan is to be saved.
+- Writing the signs or the shelf list replaces its file without asking, unless that holds a valid plan or is where this plan is to be saved (rule 7). So a plan that's named branch.txt gets no list, and the screen says why.
+- The shelf list goes beside the plan's name as it was given, even if that's a link. A dot that begins the name counts as any other, so the list for .branch is .txt.
+- If the signs and the shelf list have the same file, as they do for signs.json, it holds whichever was written last.
+- Writing the shelf list isn't a change to the plan, or a step of undo.
