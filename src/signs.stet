@@ -90,13 +90,9 @@ pub fn sign(index: Size, plan: Plan, layout: Layout) -> List<Text> {
   lines
 }
 
-// Returns all of the signs, then what none of them lists because it didn't fit, and then the pins
-// that were ignored.
-pub fn printout(plan: Plan, layout: Layout) -> Text {
-  var text = ""
-  for index in 0..layout.rows.size { text.add(sign(index, plan, layout).join("\n") + "\n\n") }
-
-  text.add("Shelved: {metres(layout.shelved())} m\nOverflow: {metres(layout.overflow())} m\n")
+// Returns how much is shelved, then what didn't fit, and then the pins that were ignored.
+pub fn summary(plan: Plan, layout: Layout) -> Text {
+  var text = "Shelved: {metres(layout.shelved())} m\nOverflow: {metres(layout.overflow())} m\n"
   for at, placement in layout.placements {
     if placement.overflow > 0 {
       text.add("  {plan.subjects[at].name}: {metres(placement.overflow)} m\n")
@@ -110,4 +106,12 @@ pub fn printout(plan: Plan, layout: Layout) -> Text {
   }
 
   text
+}
+
+// Returns all of the signs, and then the summary.
+pub fn printout(plan: Plan, layout: Layout) -> Text {
+  var text = ""
+  for index in 0..layout.rows.size { text.add(sign(index, plan, layout).join("\n") + "\n\n") }
+
+  text + summary(plan, layout)
 }

@@ -1,7 +1,8 @@
 import ./example
-import ./floor { Face }
 import ./librarian { Librarian, after }
-import ./sketch { Scatter, beginning, directed, furnished, plan_of, sketch, south, two_rows, walk }
+import ./sketch {
+  Scatter, beginning, case_number, directed, furnished, plan_of, sketch, south, two_rows, walk,
+}
 
 fn sign_of(index: Size, plan: Plan) -> List<Text> { sign(index, plan, Layout.of(plan)) }
 
@@ -72,11 +73,6 @@ test "a subject that leaves a row and comes back has directions for each part" {
 
 // Rows and cases are counted from 1, as on a sign.
 data Stop { row: Int, cases: List<Int> }
-
-// Counts the cases back to the row's left end.
-fn case_number(face: Face, plan: Plan) -> Int {
-  if plan.floor.has_face(face.on_left()) { case_number(face.on_left(), plan) + 1 } else { 1 }
-}
 
 // Follows one subject's books from the first to the last, as a browser would.
 fn browse(subject: Size, plan: Plan, layout: Layout) -> List<Stop> {

@@ -150,6 +150,11 @@ pub fn beginning(plan: Plan, subject: Size) -> Text {
   "nowhere"
 }
 
+// Counts the cases back to the row's left end.
+pub fn case_number(face: Face, plan: Plan) -> Int {
+  if plan.floor.has_face(face.on_left()) { case_number(face.on_left(), plan) + 1 } else { 1 }
+}
+
 pub fn overflows(plan: Plan) -> List<Int> {
   Layout.of(plan).placements.map(placement => Int(placement.overflow))
 }
