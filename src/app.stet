@@ -33,8 +33,9 @@ pub type App {
   pub notice: Text = "",
   // This stays on the screen until a save works.
   pub save_problem: Text = "",
-  // The signs page sets this, and main, which can reach files, clears it.
+  // The signs page sets these, and main, which can reach files, clears them.
   pub wants_printout: Bool = false,
+  pub wants_shelf_list: Bool = false,
   undo_plans: List<Frozen<Plan>> = [],
   redo_plans: List<Frozen<Plan>> = [],
   // All that's drawn in one go is undone together, so only its first change is recorded.

@@ -8,11 +8,13 @@ import io
 import json
 import screen_io { ScreenIo }
 import sockets
+import system { Setting }
 import terminal
 import extra/term_ui as ui
 import ./app { App }
 import ./example
 import ./layout { Layout }
+import ./shelf_list
 import ./signs
 import ./spare { Spare }
 import ./storage { Storage }
@@ -37,7 +39,7 @@ const save_interval = 500ms
 
 type Failure { message: LogLine }
 
-data Paths { plan: Path, signs: Path }
+data Paths { plan: Path, signs: Path, shelf_list: Path? }
 
 type State { app: App, storage: Storage }
 
@@ -52,25 +54,46 @@ fn autosave(path: Path, edit state: State) {
 }
 
 // The plan may have no file yet, so this also compares the places where each would be saved.
-fn Paths.lead_to_one_file(self) -> Bool {
-  io.is_same_file(@plan, @signs)
-    or io.is_within(file_details.resolve_link(@signs), file_details.resolve_link(@plan))
+fn Paths.leads_to_plan(self, path: Path) -> Bool {
+  io.is_same_file(@plan, path)
+    or io.is_within(file_details.resolve_link(path), file_details.resolve_link(@plan))
 }
 
-fn write_signs(paths: Paths, state: State) {
-  if paths.lead_to_one_file() { fail error.other("that's the plan's own file") }
-  if storage.holds_plan(paths.signs) { fail error.other("that file holds another plan") }
-  io.save(paths.signs, signs.printout(state.app.plan, state.app.layout))
+// Replaces any file but a plan's.
+fn write_printout(paths: Paths, to: Path, text: Str) {
+  if paths.leads_to_plan(to) { fail error.other("that's the plan's own file") }
+  if storage.holds_plan(to) { fail error.other("that file holds another plan") }
+  io.save(to, text)
 }
 
 fn print_if_asked(paths: Paths, edit state: State) {
   if not replace(edit state.app.wants_printout, false) { return }
-  write_signs(paths, state) catch e {
+  write_printout(paths, paths.signs, signs.printout(state.app.plan, state.app.layout)) catch e {
     state.app.notice = "The signs weren't written: {e}"
     return
   }
 
   state.app.notice = "The signs are in {paths.signs.display()}."
+}
+
+// Returns what to tell the librarian.
+fn write_shelf_list(paths: Paths, app: App) -> Text {
+  path = paths.shelf_list else return "The shelf list wasn't written: the plan has no file name"
+  write_printout(paths, path, shelf_list.printout(app.plan, app.layout)) catch e {
+    reason = match e {
+      io.Error(failure) => "{failure.reason}"
+      error.Error(refusal) => "{refusal}"
+    }
+
+    // The path comes last, since a long one is cut short.
+    return "The shelf list wasn't written: {reason} ({path.display()})"
+  }
+
+  "The shelf list is in {path.display()}."
+}
+
+fn list_if_asked(paths: Paths, edit app: App) {
+  if replace(edit app.wants_shelf_list, false) { app.notice = write_shelf_list(paths, app) }
 }
 
 // Takes over the terminal, runs the view until it ends, and then puts the terminal back.
@@ -80,6 +103,7 @@ fn run_on_screen(paths: Paths, edit state: State) -> ui.Ending {
       view.show(edit draft.app)
       autosave(paths.plan, edit draft)
       print_if_asked(paths, edit draft)
+      list_if_asked(paths, edit draft.app)
     })
   }) catch e {
     fail Failure { message: "can't use the terminal: {e}" }
@@ -132,10 +156,26 @@ fn edit_plan(paths: Paths, take state: State) -> u8 {
   })
 }
 
+// Puts .txt in place of the name's last dot and what follows, or adds it if there's no dot. Returns
+// none if the path doesn't end in a name.
+fn shelf_list_beside(plan: Setting) -> Path? {
+  // with_extension doesn't count a dot that begins the name.
+  name = try plan.path_text().split('/').last()
+  list = if name.find_last('.') == 0 {
+    plan.parent_folder().join_path(".txt")
+  } else {
+    try plan.with_extension("txt")
+  }
+
+  "{list}"
+}
+
 fn run(options: Options) -> u8 {
+  plan_name: Setting = if options.file is some(file) { file.setting() } else { "floor-plan.json" }
   paths = Paths {
-    plan: if options.file is some(file) { file.path() } else { "floor-plan.json" },
+    plan: "{plan_name}",
     signs: if options.signs is some(file) { file.path() } else { "signs.txt" },
+    shelf_list: shelf_list_beside(plan_name),
   }
 
   storage = Storage.open(paths.plan) catch e {

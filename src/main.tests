@@ -453,8 +453,8 @@ test "the signs don't take the place of a plan that has no file yet" {
   expect main() == 0 and Storage.open("signs.txt").plan.floor.cases.size == 1
 }
 
-// What the name that's given for the signs leads to.
-table Target      | may_hold_signs: Bool {
+// What the name of the signs' file, or of the shelf list's, leads to.
+table Target      | may_be_replaced: Bool {
   nothing         | true
   old_signs       | true
   other_json      | true
@@ -465,37 +465,161 @@ table Target      | may_hold_signs: Bool {
   linked_from_own | false
 }
 
-fn set_up(target: Target) {
+fn set_up(target: Target, name: Setting) {
   other = json.encode(example.plan()).into_bytes()
-  Env.arguments = ["plan.json", "--signs", if target is :own_name { "./plan.json" } else { "out" }]
   match target {
     :nothing | :own_name => {}
-    :old_signs => Fs.files["out"] = example_printout().into_bytes()
-    :other_json => Fs.files["out"] = copy `{"floor":2}`.bytes
-    :another_plan => Fs.files["out"] = other
+    :old_signs => Fs.files[name] = example_printout().into_bytes()
+    :other_json => Fs.files[name] = copy `{"floor":2}`.bytes
+    :another_plan => Fs.files[name] = other
     :link_to_another => {
       Fs.files["other.json"] = other
-      file_details.make_symlink("other.json", "out")
+      file_details.make_symlink("other.json", "{name}")
     }
-    :link_to_own => file_details.make_symlink("plan.json", "out")
-    :linked_from_own => file_details.make_symlink("out", "plan.json")
+    :link_to_own => file_details.make_symlink("plan.json", "{name}")
+    :linked_from_own => file_details.make_symlink("{name}", "plan.json")
   }
 }
 
 test "the signs are written to any file but a plan's, whether or not this one is saved yet" {
   run_as_written()
   target = each(Target.all)
-  set_up(target)
+  set_up(target, "out")
+  Env.arguments = ["plan.json", "--signs", if target is :own_name { "./plan.json" } else { "out" }]
   before = each("", "s")
   Stdin.after(1s, "{before}3p")
   Stdin.after(2s, "1ldq")
   expect main() == 0 and saved_plan() == after("{before}ld").app.plan
-  expect Stdout.out.contains("weren't written") != target.may_hold_signs
-  if target.may_hold_signs {
+  expect Stdout.out.contains("weren't written") != target.may_be_replaced
+  if target.may_be_replaced {
     app = after(before).app
     expect Fs.files["out"] == signs.printout(app.plan, app.layout).bytes
   } else if target is :another_plan | :link_to_another {
     expect Storage.open("out").plan == example.plan()
+  }
+}
+
+fn list_of(plan: Plan) -> List<u8> { shelf_list.printout(plan, Layout.of(plan)).into_bytes() }
+
+// Names a plan in which A and B are 1 m each, and returns what its file holds.
+fn open_branch(name: Str = "branch.json") -> List<u8> {
+  Env.arguments = [name]
+  Fs.files[name] = json.encode(two_rows([100, 100])).into_bytes()
+  copy Fs.files[name]
+}
+
+test "s writes the shelf list, which isn't a change to the plan or a step of undo" {
+  run_as_written()
+  opened = open_branch()
+  Stdin.after(1s, "3s")
+  Stdin.after(3s, "u")
+  Stdin.after(5s, "q")
+  exit_code = main_with(2s, () => {
+    expect shows("The shelf list is in branch.txt.") and shows("s shelf list") and shows("q quit")
+    _ = tasks.sleep(2s)
+    expect shows("There's nothing to undo.")
+  })
+
+  expect exit_code == 0 and Fs.files["branch.txt"] == list_of(two_rows([100, 100]))
+  expect Fs.files["branch.json"] == opened and Log.lines == []
+  expect Fs.files.keys().sorted() == ["branch.json", "branch.txt"]
+}
+
+test "each shelf list replaces the last, and is of the plan on the screen at that key" {
+  run_as_written()
+  _ = open_branch()
+  Stdin.after(1s, "3s")
+  Stdin.after(2s, "1jc3su")
+  Stdin.after(4s, "sq")
+  exit_code = main_with(3s, () => {
+    expect Fs.files["branch.txt"] == "Shelved: 0 m\nOverflow: 2 m\n  A: 1 m\n  B: 1 m\n".bytes
+  })
+
+  expect exit_code == 0 and Fs.files["branch.txt"] == list_of(two_rows([100, 100]))
+}
+
+test "s writes no shelf list on another page, or in a form" {
+  run_as_written()
+  _ = open_branch()
+  Stdin.after(1s, each("s", "2s", "3os\x7f\r", "3p"))
+  Stdin.after(2s, "q")
+  expect main() == 0 and not Fs.files.has("branch.txt")
+}
+
+test "if the shelf list can't be written the screen says why, and the plan is still saved" {
+  run_as_written()
+  name = each("branch", "a long way down/".repeat(6) + "branch")
+  _ = open_branch("{name}.json")
+  Fs.folders["{name}.txt"] = true
+  Stdin.after(1s, "3s")
+  Stdin.after(3s, "1x")
+  Stdin.after(5s, "q")
+  exit_code = main_with(2s, () => {
+    expect shows("The shelf list wasn't written: it's a folder ({name.first_bytes(6)}")
+  })
+
+  expect exit_code == 0 and json.decode_saved<Plan>(Fs.files["{name}.json"]).floor.cases.size == 5
+}
+
+test "on a full disk the last shelf list is left whole" {
+  run_as_written()
+  _ = open_branch()
+  Fs.files["branch.txt"] = list_of(example.plan())
+  Fs.free_bytes = 100
+  Stdin.after(1s, "3s")
+  Stdin.after(3s, "q")
+  expect main_with(2s, () => { expect shows("The shelf list wasn't written") }) == 0
+  expect Fs.files["branch.txt"] == list_of(example.plan())
+}
+
+test "the shelf list is beside the plan, with .txt in place of the name's last dot and the rest" {
+  run_as_written()
+  (name, list) = each(
+    ("plans/branch.v2.json", "plans/branch.v2.txt"),
+    ("old.plans/branch", "old.plans/branch.txt"),
+    ("branch.", "branch.txt"),
+    (".branch.json", ".branch.txt"),
+    ("plans/.branch", "plans/.txt"),
+  )
+  _ = open_branch(name)
+  Stdin.after(1s, "3s")
+  Stdin.after(3s, "q")
+  expect main_with(2s, () => { expect shows("The shelf list is in {list}.") }) == 0
+  expect Fs.files.get(list) == list_of(two_rows([100, 100])) and Fs.files.size == 2
+}
+
+test "if no plan is named, the shelf list is floor-plan.txt" {
+  run_as_written()
+  Env.arguments = []
+  Stdin.after(1s, "3sq")
+  expect main() == 0 and Fs.files.keys() == ["floor-plan.txt"]
+  expect Fs.files["floor-plan.txt"] == "Shelved: 0 m\nOverflow: 0 m\n".bytes
+}
+
+test "a path that doesn't end in a name has no shelf list" {
+  run_as_written()
+  Env.arguments = [each("nowhere/..", "nowhere/.")]
+  Stdin.after(1s, "3s")
+  Stdin.after(3s, "q")
+  expect main_with(2s, () => { expect shows("The shelf list wasn't written") }) == 0
+  expect Fs.files.is_empty()
+}
+
+test "the shelf list is written to any file but a plan's, whether or not this one is saved yet" {
+  run_as_written()
+  target = each(Target.all)
+  set_up(target, "plan.txt")
+  path: Path = if target is :own_name { "plan.txt" } else { "plan.json" }
+  Env.arguments = [path.display()]
+  before = each("", "s")
+  Stdin.after(1s, "{before}3s")
+  Stdin.after(2s, "1ldq")
+  expect main() == 0 and Storage.open(path).plan == after("{before}ld").app.plan
+  expect Stdout.out.contains("wasn't written") != target.may_be_replaced
+  if target.may_be_replaced {
+    expect Fs.files["plan.txt"] == list_of(after(before).app.plan)
+  } else if target is :another_plan | :link_to_another {
+    expect Storage.open("plan.txt").plan == example.plan()
   }
 }
 

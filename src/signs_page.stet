@@ -15,4 +15,5 @@ pub fn show(edit app: App) {
   }))
 
   if ui.is_pressed(:char('p'), help: "print to a file") { app.wants_printout = true }
+  if ui.is_pressed(:char('s'), help: "shelf list") { app.wants_shelf_list = true }
 }
