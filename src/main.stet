@@ -31,7 +31,7 @@ data Options {
 Options is cli.Cli { file as "FILE" }
 
 // The limits can't say which files it changes, so this says how. Nothing removes or renames one.
-claim never uses files except [files.read, io.update, io.save, Spare.write]
+claim never uses files except [files.read, io.update, write_printout, Spare.write]
 
 // How long the program has to finish after a signal such as SIGTERM.
 const time_to_stop = 5s
@@ -61,6 +61,12 @@ fn Paths.leads_to_plan(self, path: Path) -> Bool {
 
 // Replaces any file but a plan's.
 fn write_printout(paths: Paths, to: Path, text: Str) {
+  claim never uses files except [files.read, io.save]
+  claim before io.save(path, _, _) {
+    last Paths.leads_to_plan(paths, path) returned false
+      and last storage.holds_plan(path) returned false
+  }
+
   if paths.leads_to_plan(to) { fail error.other("that's the plan's own file") }
   if storage.holds_plan(to) { fail error.other("that file holds another plan") }
   io.save(to, text)
