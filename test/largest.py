@@ -12,6 +12,7 @@ import re
 import struct
 import subprocess
 import termios
+from collections import Counter
 from decimal import Decimal
 
 SIDE = 100
@@ -36,6 +37,20 @@ def check_printout(text, faces):
     assert Decimal(totals["Shelved"]) == faces * 12 * Decimal("0.8"), totals
     assert Decimal(totals["Shelved"]) + Decimal(totals["Overflow"]) == 100_000, totals
     assert text.count("│ ROW ") == SIDE
+
+
+def check_shelf_list(name, faces):
+    with open(name, encoding="utf-8") as file:
+        text = file.read()
+    assert len(re.findall(r"^Row ", text, re.M)) == faces
+    assert len(re.findall(r"^  Shelf ", text, re.M)) == faces * 12
+
+    lengths = Counter()
+    for subject, centimetres in re.findall(r"(Subject \d+) \((\d+) cm\)", text):
+        lengths[subject] += int(centimetres)
+    for subject, metres in re.findall(r"^  (Subject \d+): (\S+) m$", text, re.M):
+        lengths[subject] += Decimal(metres) * 100
+    assert lengths == {subject["name"]: subject["length"] for subject in subjects}
 
 
 def type_into(name, keys):
@@ -63,8 +78,9 @@ faces = 2 * len(cases) - (SIDE - 1)
 command = [os.environ["PROGRAM"], "plan.json"]
 check_printout(subprocess.check_output(command + ["--print"]).decode(), faces)
 
-# Remove the first case, visit a break and each page, print the signs, and quit.
-type_into("plan.json", b"ljxn23pq")
+# Remove the first case, visit a break and each page, write the signs and the list, and quit.
+type_into("plan.json", b"ljxn23psq")
+check_shelf_list("plan.txt", faces - 2)
 with open("signs.txt", encoding="utf-8") as file:
     check_printout(file.read(), faces - 2)
 with open("plan.json") as file:
@@ -85,8 +101,9 @@ totals = dict(re.findall(r"^(Shelved|Overflow): (\S+) m$", text, re.M))
 assert Decimal(totals["Shelved"]) + Decimal(totals["Overflow"]) == 100_000, totals
 assert Decimal(totals["Shelved"]) > 0 and text.endswith("is out of order\n"), totals
 
-# Remove the first case and its two pins, pin the first subject beside it, and quit.
-type_into("pinned.json", b"ljx2pl\rq")
+# Remove the first case and its two pins, pin the first subject beside it, write the list, and quit.
+type_into("pinned.json", b"ljx2pl\r3sq")
+check_shelf_list("pinned.txt", faces - 2)
 with open("pinned.json") as file:
     saved = json.load(file)["subjects"]
 assert saved[0]["pin"] == {"square": {"x": 2, "y": 1}, "direction": "north"}, saved[0]
