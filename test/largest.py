@@ -15,18 +15,9 @@ import termios
 from collections import Counter
 from decimal import Decimal
 
-SIDE = 100
-case = {
-    "facing": "south",
-    "is_double_sided": True,
-    "shelving": {"width": 100, "shelves": 12, "spacing": 10},
-}
-squares = [{"x": x, "y": y} for y in range(SIDE) for x in range(1, SIDE)]
-cases = [[square, case] for square in squares if square["y"] % 2 == 1]
-aisles = [square for square in squares if square["y"] % 2 == 0]
-path = [square for pair in zip(aisles, reversed(aisles)) for square in pair][: len(aisles)]
-subjects = [{"name": f"Subject {n}", "length": 1000} for n in range(10_000)]
-floor = {"room": {"width": SIDE, "depth": SIDE}, "cases": cases, "path": path}
+from big_room import SIDE, cases, floor_with, skipping_path, subjects
+
+floor = floor_with(skipping_path)
 with open("plan.json", "w") as file:
     opened = json.dumps({"floor": floor, "subjects": subjects})
     file.write(opened)
