@@ -17,6 +17,7 @@ None.
 11. A plan with no starts or pins gives the same answers as it did before there were any.
 12. The shelf list says what is really on each shelf, in the plan as it is on the screen.
 13. Each subject's centimetres in the shelf list, with its overflow, add up to its length.
+14. A change that I've seen on the screen survives a request to stop, or I'm told why not.
 
 ## Other rules
 - A face fills from its top shelf down, and is finished before the next one starts. A subject that goes straight on starts right after the one before it, on the same shelf. That's the default, in older plans too.
@@ -46,7 +47,9 @@ None.
 - The room can't shrink past a case or the path.
 - A room is at most 100 m each way. A case has 1 to 12 shelves, 10 to 100 cm wide and 10 to 100 cm apart. Room to grow is at most 90%, and a subject at most 1,000 km.
 - All that's drawn in one go is one step of undo. Undo doesn't outlast the run.
-- A change is saved within about half a second. A file that isn't a valid plan, such as one with a pin on a face that doesn't exist, is refused, and one that something else has changed since it was opened isn't overwritten.
+- A change is saved within about half a second, even while keys are waiting. A key that takes longer than that is finished first, and its change is saved before it's shown.
+- A signal or a closed terminal drops the keys that are waiting, and leaves 5 s to finish the one in hand and save. `q` and Ctrl-C wait their turn.
+- A file that isn't a valid plan, such as one with a pin on a face that doesn't exist, is refused, and one that something else has changed since it was opened isn't overwritten.
 - A save fails if another run's save keeps it waiting for a quarter of a second.
 - A run that changes nothing makes no copy, and says nothing if something else replaces or removes its file.
 - A run that has changed the plan looks at the file again as it ends. If the file has gone it's written again, and if something else has changed it, even another run, that's a failed save.

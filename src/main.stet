@@ -9,6 +9,7 @@ import json
 import screen_io { ScreenIo }
 import sockets
 import system { Setting }
+import tasks
 import terminal
 import extra/term_ui as ui
 import ./app { App }
@@ -41,16 +42,25 @@ type Failure { message: LogLine }
 
 data Paths { plan: Path, signs: Path, shelf_list: Path? }
 
-type State { app: App, storage: Storage }
+type State {
+  app: App,
+  storage: Storage,
+  // When the changes that aren't in the file yet are to be saved.
+  save_due: MonotonicTime,
+}
 
 fn tell(message: LogLine) { Log.line("shelf-flow: {message}") }
 
 // The librarian can carry on after a failure, and the save is tried again.
 fn autosave(path: Path, edit state: State) {
-  if state.storage.needs_saving(state.app.plan) and ui.every("save", save_interval) {
+  if state.storage.needs_saving(state.app.plan) {
+    // The timer wakes an idle screen, but it doesn't go off while keys are waiting.
+    if not (ui.every("save", save_interval) or Clock.monotonic() >= state.save_due) { return }
     state.app.save_problem.clear()
     state.storage.save(path, state.app.plan) catch e { state.app.save_problem = "Not saved: {e}" }
   }
+
+  state.save_due = Clock.monotonic() + save_interval
 }
 
 // The plan may have no file yet, so this also compares the places where each would be saved.
@@ -106,8 +116,10 @@ fn list_if_asked(paths: Paths, edit app: App) {
 fn run_on_screen(paths: Paths, edit state: State) -> ui.Ending {
   (ending, received) = terminal.full_screen(time_to_stop, screen => with ScreenIo = screen.io() {
     ui.run(edit state, (edit draft, edit provider) => with ui.View = edit provider {
-      view.show(edit draft.app)
+      // ui.run only notices a signal between batches of keys, and one can outlast `time_to_stop`.
+      if not tasks.yield_now() { return ui.quit() }
       autosave(paths.plan, edit draft)
+      view.show(edit draft.app)
       print_if_asked(paths, edit draft)
       list_if_asked(paths, edit draft.app)
     })
@@ -116,8 +128,8 @@ fn run_on_screen(paths: Paths, edit state: State) -> ui.Ending {
   }
 
   // If a signal stopped the program, it exits by that signal once main has returned.
-  if received is some(signal) { Signals.exit_with_signal(signal) }
-  ending
+  Signals.exit_with_signal(received else return ending)
+  :interrupted
 }
 
 // If the plan can't be put in its own file, this says where it is instead, and returns false.
@@ -194,7 +206,8 @@ fn run(options: Options) -> u8 {
 
   plan = if options.example { example.plan() } else { storage.plan }
   if not options.print {
-    return edit_plan(paths, State { app: App.new(plan), storage })
+    state = State { app: App.new(plan), storage, save_due: Clock.monotonic() + save_interval }
+    return edit_plan(paths, state)
   }
 
   if not (options.example or storage.has_file()) {
