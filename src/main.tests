@@ -456,8 +456,8 @@ test "the signs don't take the place of a plan that has no file yet" {
 // What the name of the signs' file, or of the shelf list's, leads to.
 table Target      | may_be_replaced: Bool {
   nothing         | true
-  old_signs       | true
-  other_json      | true
+  old_printout    | true
+  other_json      | false
   another_plan    | false
   link_to_another | false
   own_name        | false
@@ -465,11 +465,11 @@ table Target      | may_be_replaced: Bool {
   linked_from_own | false
 }
 
-fn set_up(target: Target, name: Setting) {
+fn set_up(target: Target, name: Setting, old_printout: [u8]) {
   other = json.encode(example.plan()).into_bytes()
   match target {
     :nothing | :own_name => {}
-    :old_signs => Fs.files[name] = example_printout().into_bytes()
+    :old_printout => Fs.files[name] = copy old_printout
     :other_json => Fs.files[name] = copy `{"floor":2}`.bytes
     :another_plan => Fs.files[name] = other
     :link_to_another => {
@@ -481,10 +481,10 @@ fn set_up(target: Target, name: Setting) {
   }
 }
 
-test "the signs are written to any file but a plan's, whether or not this one is saved yet" {
+test "the signs replace old signs but no plan, whether or not this one is saved yet" {
   run_as_written()
   target = each(Target.all)
-  set_up(target, "out")
+  set_up(target, "out", signs_of(example.plan()))
   Env.arguments = ["plan.json", "--signs", if target is :own_name { "./plan.json" } else { "out" }]
   before = each("", "s")
   Stdin.after(1s, "{before}3p")
@@ -500,6 +500,8 @@ test "the signs are written to any file but a plan's, whether or not this one is
 }
 
 fn list_of(plan: Plan) -> List<u8> { shelf_list.printout(plan, Layout.of(plan)).into_bytes() }
+
+fn signs_of(plan: Plan) -> List<u8> { signs.printout(plan, Layout.of(plan)).into_bytes() }
 
 // Names a plan in which A and B are 1 m each, and returns what its file holds.
 fn open_branch(name: Str = "branch.json") -> List<u8> {
@@ -605,10 +607,10 @@ test "a path that doesn't end in a name has no shelf list" {
   expect Fs.files.is_empty()
 }
 
-test "the shelf list is written to any file but a plan's, whether or not this one is saved yet" {
+test "the shelf list replaces an old list but no plan, whether or not this one is saved yet" {
   run_as_written()
   target = each(Target.all)
-  set_up(target, "plan.txt")
+  set_up(target, "plan.txt", list_of(example.plan()))
   path: Path = if target is :own_name { "plan.txt" } else { "plan.json" }
   Env.arguments = [path.display()]
   before = each("", "s")
@@ -620,6 +622,71 @@ test "the shelf list is written to any file but a plan's, whether or not this on
     expect Fs.files["plan.txt"] == list_of(after(before).app.plan)
   } else if target is :another_plan | :link_to_another {
     expect Storage.open("plan.txt").plan == example.plan()
+  }
+}
+
+// Runs the program with these keys, and expects the screen to say this after them.
+fn expect_told(keys: Str, notice: Str) {
+  Stdin.after(1s, keys)
+  Stdin.after(3s, "q")
+  expect main_with(2s, () => { expect shows(notice) }) == 0
+}
+
+fn list_refused(name: Str) -> Text {
+  "The shelf list wasn't written: that file holds something else ({name})"
+}
+
+fn signs_refused(name: Str) -> Text {
+  "The signs weren't written: that file holds something else ({name})"
+}
+
+test "the shelf list doesn't replace notes, or those that a link leads to" {
+  run_as_written()
+  _ = open_branch()
+  name = each("branch.txt", "notes")
+  Fs.files[name] = copy each("my notes", "Row 1, case 1 needs a new shelf").bytes
+  if name == "notes" { file_details.make_symlink("notes", "branch.txt") }
+  before = copy Fs.files
+  expect_told("3s", list_refused("branch.txt"))
+  expect Fs.files == before
+}
+
+test "the signs don't replace a plan, even one that lacks its last byte" {
+  run_as_written()
+  whole = open_branch()
+  Env.arguments = ["branch.json", "--signs", "other.json"]
+  (other, notice) = each(
+    (copy whole[..whole.size - 1], signs_refused("other.json")),
+    (whole, Text("The signs weren't written: that file holds another plan")),
+  )
+  Fs.files["other.json"] = other
+  expect_told("3p", notice)
+  expect Fs.files["other.json"] == other
+}
+
+test "each printout replaces an empty file, and then itself" {
+  run_as_written()
+  _ = open_branch()
+  Fs.files["branch.txt"] = []
+  expect_told("3s", "The shelf list is in branch.txt.")
+  expect Fs.files["branch.txt"] == list_of(two_rows([100, 100]))
+
+  Fs.files["signs.txt"] = copy each("", older_printout).bytes
+  expect_told("3pp", "The signs are in signs.txt.")
+  expect Fs.files["signs.txt"] == signs_of(two_rows([100, 100]))
+}
+
+test "the list and the signs don't replace each other" {
+  run_as_written()
+  name = each("signs", "branch")
+  _ = open_branch("{name}.json")
+  if name == "branch" { Env.arguments = ["branch.json", "--signs", "branch.txt"] }
+  if each(true, false) {
+    expect_told("3ps", list_refused("{name}.txt"))
+    expect Fs.files["{name}.txt"] == signs_of(two_rows([100, 100]))
+  } else {
+    expect_told("3sp", signs_refused("{name}.txt"))
+    expect Fs.files["{name}.txt"] == list_of(two_rows([100, 100]))
   }
 }
 
