@@ -7,7 +7,7 @@ import extra/tui
 import ./endings { Ending }
 import ./librarian { after }
 import ./plan { Plan }
-import ./sketch { two_rows }
+import ./sketch { directed, two_rows }
 
 with Env = FakeEnv { vars: Map(), arguments: ["plan.json"] },
   Fs, Disk, FileInfo, FileControl = FakeDisk.new(),
@@ -687,6 +687,82 @@ test "the list and the signs don't replace each other" {
   } else {
     expect_told("3sp", signs_refused("{name}.txt"))
     expect Fs.files["{name}.txt"] == list_of(two_rows([100, 100]))
+  }
+}
+
+fn is_count(word: Str) -> Bool {
+  word.parse_digits(10) is not none and not word.starts_with("0")
+}
+
+fn is_square(word: Str) -> Bool {
+  word.split(',').list() is [x, y] and is_count(x) and is_count(y)
+}
+
+fn is_before(mark: Str, word: Str, is_right: fn(Str) -> Bool) -> Bool {
+  is_right(word.strip_suffix(mark) else return false)
+}
+
+fn is_direction(word: Str) -> Bool { word is "north" | "east" | "south" | "west" }
+
+// The librarian's rule, a word at a time.
+fn may_replace(file: [u8], is_list: Bool) -> Bool {
+  if file.is_empty() { return true }
+  line = file.cut('\n').0.utf8() else return false
+  match (line.strip_suffix("\r") else line).split(' ').list() {
+    ["Shelved:", "0", "m"] => true
+    ["Row", row, "case", case, "at", square, way] => is_list
+      and is_before(",", row, is_count)
+      and is_before(",", case, is_count)
+      and is_square(square)
+      and is_direction(way)
+    ["For", "the", "left", "end,", "at", square, "of", "the", "row", "that", "faces", way] =>
+      not is_list and is_before(",", square, is_square) and is_before(":", way, is_direction)
+    else => false
+  }
+}
+
+// A change to a file's first line. Places are counted back from its end, and wrap around.
+type Slip = insert(back: u8, u8) | remove(back: u8) | cut_short(back: u8) | carriage_return
+
+fn Slip.apply(self, edit file: List<u8>) {
+  end = file.find_or_end('\n')
+  match self {
+    :insert(back, byte) => file.insert(end - Int(back) % (end + 1), byte)
+    :remove(back) => if end > 0 { _ = file.remove(end - 1 - Int(back) % end) }
+    :cut_short(back) => file.truncate(end - Int(back) % (end + 1))
+    :carriage_return => file.insert(end, '\r')
+  }
+}
+
+// The file is some plan's printout from one of its paragraphs on, perhaps with a slip or two.
+test "a printout replaces just the files that are empty, or begin as its own kind does" (
+  seed: u64,
+  was_list: Bool,
+  paragraph: u8,
+  slips: [Slip?; 2],
+  is_linked: Bool,
+) {
+  run_as_written()
+  set_time_limit(120s)
+  earlier = if was_list { list_of(directed(seed)) } else { signs_of(directed(seed)) }
+  paragraphs = earlier.utf8_lossy().split_text("\n\n").map(text => Text(text))
+  var file = paragraphs[Int(paragraph) % paragraphs.size..].join("\n\n").into_bytes()
+  for slip in slips { (slip else continue).apply(edit file) }
+
+  _ = open_branch("signs.json")
+  name = if is_linked { "elsewhere" } else { "signs.txt" }
+  if is_linked { file_details.make_symlink("elsewhere", "signs.txt") }
+  for is_list in [true, false] {
+    Fs.files[name] = file
+    (keys, printed, refused) = if is_list {
+      ("3s", list_of(two_rows([100, 100])), list_refused("signs.txt"))
+    } else {
+      ("3p", signs_of(two_rows([100, 100])), signs_refused("signs.txt"))
+    }
+
+    is_replaced = may_replace(file, is_list)
+    expect_told(keys, if is_replaced { Text("in signs.txt.") } else { refused })
+    expect Fs.files[name] == if is_replaced { printed } else { file }
   }
 }
 
