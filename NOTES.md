@@ -18,6 +18,7 @@ None.
 12. The shelf list says what is really on each shelf, in the plan as it is on the screen.
 13. Each subject's centimetres in the shelf list, with its overflow, add up to its length.
 14. A change that I've seen on the screen survives a request to stop, or I'm told why not.
+15. A printout replaces only an empty file, or one that begins as its own kind does.
 
 ## Other rules
 - A face fills from its top shelf down, and is finished before the next one starts. A subject that goes straight on starts right after the one before it, on the same shelf. That's the default, in older plans too.
@@ -58,7 +59,9 @@ None.
 - A failed save is shown until the file holds the plan. If the last one fails, the plan is written beside its file, as FILE.unsaved-N, and the error names it. Only if that fails too is the plan printed as JSON. Either way the exit code is 1, unless a signal stopped the run, which then ends by that signal.
 - A signal that comes once the screen has closed is ignored, so that the last save can finish.
 - A spare file takes the lowest number from 1 whose name is free, and opens as an ordinary plan. It goes beside the name that was given, even if that's a link, and has the permissions of any new file.
-- Writing the signs or the shelf list replaces its file without asking, unless that holds a valid plan or is where this plan is to be saved (rule 7). So a plan that's named branch.txt gets no list, and the screen says why.
+- A printout is never written where this plan is to be saved (rule 7). So a plan that's named branch.txt gets no list, and the screen says why. A file that holds a valid plan is refused as "another plan", and any other that rule 15 protects as "something else".
+- A printout's first line needs no line break after it, and may end in one carriage return. Its numbers count from 1, with no leading zeros, and needn't fit this plan. Nothing may come before it, not even a blank line or a byte-order mark.
+- A link is judged by the file that it leads to. A device, such as a printer, is written to without being read.
 - The shelf list goes beside the plan's name as it was given, even if that's a link. A dot that begins the name counts as any other, so the list for .branch is .txt.
-- If the signs and the shelf list have the same file, as they do for signs.json, it holds whichever was written last.
+- If the signs and the shelf list have the same file, as they do for signs.json, it keeps whichever was written first, unless that begins "Shelved: 0 m".
 - Writing the shelf list isn't a change to the plan, or a step of undo.

@@ -15,6 +15,7 @@ import extra/term_ui as ui
 import ./app { App }
 import ./example
 import ./layout { Layout }
+import ./printout
 import ./shelf_list
 import ./signs
 import ./spare { Spare }
@@ -69,23 +70,38 @@ fn Paths.leads_to_plan(self, path: Path) -> Bool {
     or io.is_within(file_details.resolve_link(path), file_details.resolve_link(@plan))
 }
 
-// Replaces any file but a plan's.
-fn write_printout(paths: Paths, to: Path, text: Str) {
+data HoldsSomethingElse {}
+
+HoldsSomethingElse is Shown {
+  fn text(self) -> LogLine { "that file holds something else" }
+}
+
+// Only an ordinary file is read. A save writes to a printer, and refuses a folder or a pipe.
+fn holds_something_else(path: Path, kind: printout.Kind) -> Bool {
+  io.stat(path)?.kind == :file and not kind.may_replace(io.read(path))
+}
+
+// Replaces only an empty file, or one that begins as this kind of printout does.
+fn write_printout(paths: Paths, to: Path, kind: printout.Kind, text: Str) {
   claim never uses files except [files.read, io.save]
   claim before io.save(path, _, _) {
     last Paths.leads_to_plan(paths, path) returned false
       and last storage.holds_plan(path) returned false
+      and last holds_something_else(path, kind) returned false
   }
 
   if paths.leads_to_plan(to) { fail error.other("that's the plan's own file") }
   if storage.holds_plan(to) { fail error.other("that file holds another plan") }
+  if holds_something_else(to, kind) { fail HoldsSomethingElse {} }
   io.save(to, text)
 }
 
 fn print_if_asked(paths: Paths, edit state: State) {
   if not replace(edit state.app.wants_printout, false) { return }
-  write_printout(paths, paths.signs, signs.printout(state.app.plan, state.app.layout)) catch e {
+  text = signs.printout(state.app.plan, state.app.layout)
+  write_printout(paths, paths.signs, :signs, text) catch e {
     state.app.notice = "The signs weren't written: {e}"
+    if e is HoldsSomethingElse(_) { state.app.notice.add(" ({paths.signs.display()})") }
     return
   }
 
@@ -95,10 +111,10 @@ fn print_if_asked(paths: Paths, edit state: State) {
 // Returns what to tell the librarian.
 fn write_shelf_list(paths: Paths, app: App) -> Text {
   path = paths.shelf_list else return "The shelf list wasn't written: the plan has no file name"
-  write_printout(paths, path, shelf_list.printout(app.plan, app.layout)) catch e {
+  write_printout(paths, path, :shelf_list, shelf_list.printout(app.plan, app.layout)) catch e {
     reason = match e {
       io.Error(failure) => "{failure.reason}"
-      error.Error(refusal) => "{refusal}"
+      else => "{e}"
     }
 
     // The path comes last, since a long one is cut short.

@@ -47,10 +47,14 @@ pub proof fn list_adds_up(plan: Plan) {
   }
 }
 
+pub fn caption(row: Int, case: Int, face: Face) -> Text {
+  "Row {row}, case {case}, at {face.label()}"
+}
+
 fn heading(face: Face, layout: Layout) -> Text {
   row = layout.row_number(face)
   case = layout.rows[row - 1].faces.find(face) else panic("a face is in its own row")
-  "Row {row}, case {case + 1}, at {face.label()}"
+  caption(row, case + 1, face)
 }
 
 fn contents(shelf: [Stretch], plan: Plan) -> Text {

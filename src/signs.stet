@@ -1,6 +1,7 @@
 // The sign for the end of each row.
 import extra/tui { Run }
 import ./collection { metres }
+import ./floor { Face }
 import ./layout { Bay, Layout }
 import ./plan { Plan }
 import ./rows { Row }
@@ -68,15 +69,16 @@ fn boxed(text: Str, indent: Size = 0) -> List<Text> {
   })
 }
 
-// Returns the lines of one row's sign, under a line that says where to hang it.
+// Says where to hang a sign.
+pub fn caption(left_end: Face) -> Text {
+  "For the left end, at {left_end.square.label()}, of the row that faces {left_end.direction.name}:"
+}
+
+// Returns the lines of one row's sign, under its caption.
 pub fn sign(index: Size, plan: Plan, layout: Layout) -> List<Text> {
   row = layout.rows[index]
-  left_end = row.faces[0]
   rule = "─".repeat(inner_width + 2)
-  var lines: List<Text> = [
-    "For the left end, at {left_end.square.label()}, of the row that faces {left_end.direction.name}:",
-    "┌{rule}┐",
-  ]
+  var lines: List<Text> = [caption(row.faces[0]), "┌{rule}┐"]
   lines.append(boxed("ROW {index + 1}"))
   lines.push("├{rule}┤")
   sections = sections_of(row, layout)
