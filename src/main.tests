@@ -766,6 +766,32 @@ test "a printout replaces just the files that are empty, or begin as its own kin
   }
 }
 
+fn mode_of(name: Str) -> Int? { file_details.metadata("./{name}", follow: true)?.mode }
+
+test "a plan's copy is as private as the plan, and its printouts aren't" {
+  run_as_written()
+  (mode, of_copy) = each((0o600, 0o600), (0o640, 0o640), (0o644, 0o644), (0o664, 0o644))
+  _ = open_branch()
+  file_details.chmod("branch.json", mode)
+  Stdin.after(1s, "x3spq")
+  expect main() == 0 and mode_of("branch.json") == mode
+  expect mode_of("branch.json.before-1") == of_copy
+  expect mode_of("branch.txt") == 0o644 and mode_of("signs.txt") == 0o644
+}
+
+test "unsaved work is as private as the plan was when it was opened, if it had a file" {
+  run_as_written()
+  had_file = each(true, false)
+  if had_file { io.save_private("plan.json", json.encode(Plan.new())) }
+  Stdin.after(2s, "sq")
+  exit_code = main_with(1s, () => {
+    put_plan(example.plan())
+    file_details.chmod("plan.json", if had_file { 0o644 } else { 0o600 })
+  })
+
+  expect exit_code == 1 and mode_of("plan.json.unsaved-1") == if had_file { 0o600 } else { 0o644 }
+}
+
 test "--print needs a plan, but no terminal" {
   run_as_written()
   Terminal.attached = false
