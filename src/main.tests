@@ -2,7 +2,7 @@
 import sockets { FakeSignals }
 import system { FakeDisk, FakeEnv, FakeLog, FakeStdin, FakeStdout }
 import tasks
-import unix { FakeTerminal }
+import unix { FakeTerminal, Metadata }
 import extra/tui
 import ./endings { Ending }
 import ./librarian { after }
@@ -790,6 +790,64 @@ test "unsaved work is as private as the plan was when it was opened, if it had a
   })
 
   expect exit_code == 1 and mode_of("plan.json.unsaved-1") == if had_file { 0o600 } else { 0o644 }
+}
+
+type Rights = Int where 0 <= it <= 7
+
+// The program runs as root or as the librarian, in a group with the same number.
+table Id    | number: Int {
+  root      | 0
+  librarian | 1000
+  colleague | 1001
+}
+
+fn rights_to(file: Metadata, user: Id, groups: [Id]) -> Int {
+  if file.user == user.number { return file.mode / 64 % 8 }
+  if groups.any(group => group.number == file.group) { file.mode / 8 % 8 } else { file.mode % 8 }
+}
+
+fn metadata_of(name: Str) -> Metadata {
+  file_details.metadata("./{name}", follow: true) else panic("there's no {name}")
+}
+
+test "spare files keep out everyone whom the plan did, and are otherwise as open as any new file" (
+  rights: [Rights; 3],
+  owner: Id,
+  group: Id,
+  is_root: Bool,
+) {
+  run_as_written()
+  set_time_limit(120s)
+  Fs.default_umask = each(0o002, 0o022, 0o077)
+  Fs.ignores_modes = true
+  put_plan(Plan.new())
+  file_details.chown("plan.json", owner.number, group.number)
+  file_details.chmod("plan.json", rights[0] * 64 + rights[1] * 8 + rights[2])
+  opened = metadata_of("plan.json")
+  runner = if is_root { Id.root } else { Id.librarian }
+  (Fs.user, Fs.group) = (runner.number, runner.number)
+
+  Stdin.after(2s, "sq")
+  exit_code = main_with(1s, () => {
+    io.remove("plan.json")
+    io.save("plan.json", json.encode(example.plan()))
+  })
+
+  memberships: List<List<Id>> = [[], [runner], [group], [runner, group]]
+  new_file = metadata_of("plan.json")
+  expect exit_code == 1 and new_file.mode == 0o666 & ~Fs.default_umask
+  for spare in [metadata_of("plan.json.before-1"), metadata_of("plan.json.unsaved-1")] {
+    for user in Id.all.filter(id => id != runner or id == owner) {
+      for groups in memberships {
+        expect rights_to(spare, user, groups) & ~rights_to(opened, user, groups) == 0
+      }
+    }
+
+    expect spare.mode & ~new_file.mode == 0
+    if is_root or (owner == runner and (group == runner or rights[1] == rights[2])) {
+      expect spare.mode == opened.mode & new_file.mode
+    }
+  }
 }
 
 test "--print needs a plan, but no terminal" {
