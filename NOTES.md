@@ -19,6 +19,7 @@ None.
 13. Each subject's centimetres in the shelf list, with its overflow, add up to its length.
 14. A change that I've seen on the screen survives a request to stop, or I'm told why not.
 15. A printout replaces only an empty file, or one that begins as its own kind does.
+16. A spare file is never open to someone whom its plan kept out.
 
 ## Other rules
 - A face fills from its top shelf down, and is finished before the next one starts. A subject that goes straight on starts right after the one before it, on the same shelf. That's the default, in older plans too.
@@ -58,7 +59,10 @@ None.
 - If that copy can't be written, that's a failed save, and the plan's file is left alone. A run that made a copy names it on standard error as it ends, and says if something else has changed or removed it.
 - A failed save is shown until the file holds the plan. If the last one fails, the plan is written beside its file, as FILE.unsaved-N, and the error names it. Only if that fails too is the plan printed as JSON. Either way the exit code is 1, unless a signal stopped the run, which then ends by that signal.
 - A signal that comes once the screen has closed is ignored, so that the last save can finish.
-- A spare file takes the lowest number from 1 whose name is free, and opens as an ordinary plan. It goes beside the name that was given, even if that's a link, and has the permissions of any new file.
+- A spare file takes the lowest number from 1 whose name is free, and opens as an ordinary plan. It goes beside the name that was given, even if that's a link.
+- A spare file has the permissions of any new file, less any that the plan's file lacked when it was opened, so a read-only plan's is read-only. Only the file counts, and not the folders that it's in. If the plan had no file, nothing is taken away.
+- A spare file takes the plan's group where that matters, and its owner if root runs the program. If it can't have that group, its group and others only get what the plan gave to both.
+- A spare file is for its owner alone if its access list (as setfacl makes) would differ from the plan's, or its folder can't be listed. On a disk that would leave it more open than the plan, it isn't written.
 - A printout is never written where this plan is to be saved (rule 7). So a plan that's named branch.txt gets no list, and the screen says why. A file that holds a valid plan is refused as "another plan", and any other that rule 15 protects as "something else".
 - A printout's first line needs no line break after it, and may end in one carriage return. Its numbers count from 1, with no leading zeros, and needn't fit this plan. Nothing may come before it, not even a blank line or a byte-order mark.
 - A link is judged by the file that it leads to. A device, such as a printer, is written to without being read.

@@ -151,7 +151,7 @@ fn run_on_screen(paths: Paths, edit state: State) -> ui.Ending {
 // If the plan can't be put in its own file, this says where it is instead, and returns false.
 fn last_save(path: Path, edit state: State) -> Bool {
   state.storage.save(path, state.app.plan) catch e {
-    unsaved = storage.set_aside(path, state.app.plan) catch second {
+    unsaved = state.storage.set_aside(path, state.app.plan) catch second {
       Console.print(json.encode(state.app.plan))
       tell("can't save the plan, so it's printed above: {e}; {second}")
       return false

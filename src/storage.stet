@@ -1,6 +1,8 @@
 // Keeps the plan in a file.
 import io
 import json
+import system
+import ./access { Access }
 import ./plan { Plan }
 import ./spare { Spare }
 
@@ -18,6 +20,8 @@ pub type Storage {
   last_save: LastSave = :not_needed,
   // The file as it was opened, or none if there was no file. It's written before the first save.
   pub readonly original: Spare? = none,
+  // Who could use that file.
+  access: Access? = none,
 }
 
 pub data ChangedElsewhere {}
@@ -32,11 +36,17 @@ fn contents_of(path: Path) -> List<u8>? {
 
 // A missing file is an empty plan.
 pub fn Storage.open(path: Path) -> Storage {
-  contents = contents_of(path) else return Storage { plan: Plan.new(), contents: none }
+  file = io.open(path) catch io.Error { reason: :missing, .. } {
+    return Storage { plan: Plan.new(), contents: none }
+  }
+
+  contents = file.read_all()
+  access = Access.of(file.handle) catch system.FsError(reason) { fail file.error(reason) }
   Storage {
     plan: json.decode_saved<Plan>(contents),
     contents,
-    original: Spare.new(:before, contents),
+    original: Spare.new(:before, contents, access),
+    access,
   }
 }
 
@@ -55,8 +65,8 @@ pub fn Storage.needs_saving(self, plan: Plan) -> Bool { plan != @plan or @last_s
 fn encode(plan: Plan) -> List<u8> { (json.pretty(json.encode(plan)) + "\n").into_bytes() }
 
 // Writes a plan that couldn't be saved to a new file beside its own, and returns that file's path.
-pub fn set_aside(path: Path, plan: Plan) -> Path {
-  var unsaved = Spare.new(:unsaved, encode(plan))
+pub fn Storage.set_aside(self, path: Path, plan: Plan) -> Path {
+  var unsaved = Spare.new(:unsaved, encode(plan), @access)
   unsaved.write(path)
 }
 

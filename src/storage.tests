@@ -138,7 +138,7 @@ test "whatever fails, the plan that was opened is in a file, and it's copied jus
 test "a power cut at any point leaves the plan that was opened, and no half of a copy" {
   io.save("plan.json", sample)
   var storage = Storage.open("plan.json")
-  Disk.power_loss_after = each(0..16)
+  Disk.power_loss_after = each(0..24)
   storage.save("plan.json", numbered(1)) catch _ {}
   Disk.restart(each(0..10))
   expect has_the_sample()
