@@ -792,6 +792,29 @@ test "unsaved work is as private as the plan was when it was opened, if it had a
   expect exit_code == 1 and mode_of("plan.json.unsaved-1") == if had_file { 0o600 } else { 0o644 }
 }
 
+test "a plan whose file is removed is written again, as private as it was" {
+  run_as_written()
+  (mode, again) = each((0o600, 0o600), (0o640, 0o640), (0o664, 0o644))
+  name: Path = each("plan.json", "linked.json")
+  io.save(name, json.encode(Plan.new()))
+  file_details.chmod(name, mode)
+  if not io.exists("plan.json") { file_details.make_symlink(name, "plan.json") }
+  Stdin.after(2s, "s")
+  Stdin.after(4s, "ldq")
+  expect main_with(each(1s, 3s), () => io.remove(name)) == 0
+  expect Storage.open(name).plan == after("sld").app.plan and mode_of("plan.json") == again
+}
+
+test "a read-only plan whose file is removed can be saved from then on" {
+  run_as_written()
+  put_plan(Plan.new())
+  file_details.chmod("plan.json", 0o400)
+  Stdin.after(1s, "s")
+  Stdin.after(4s, "ldq")
+  expect main_with(2s, () => io.remove("plan.json")) == 0
+  expect saved_plan() == after("sld").app.plan and mode_of("plan.json") == 0o600
+}
+
 type Rights = Int where 0 <= it <= 7
 
 // The program runs as root or as the librarian, in a group with the same number.
