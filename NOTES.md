@@ -54,7 +54,7 @@ None.
 - A file that isn't a valid plan, such as one with a pin on a face that doesn't exist, is refused, and one that something else has changed since it was opened isn't overwritten.
 - A save fails if another run's save keeps it waiting for a quarter of a second.
 - A run that changes nothing makes no copy, and says nothing if something else replaces or removes its file.
-- A run that has changed the plan looks at the file again as it ends. If the file has gone it's written again, and if something else has changed it, even another run, that's a failed save.
+- A run that has changed the plan looks at the file again as it ends. If the file has gone it's written again, with the permissions of a spare file except that its owner may write it. If something else has changed it, even another run, that's a failed save.
 - Before a run first saves over the file that it opened, it keeps the exact contents that it opened as FILE.before-N. It does so even if something else has since changed or removed the file. It makes one such copy at most, and none if there was no file or it has nothing to save.
 - If that copy can't be written, that's a failed save, and the plan's file is left alone. A run that made a copy names it on standard error as it ends, and says if something else has changed or removed it.
 - A failed save is shown until the file holds the plan. If the last one fails, the plan is written beside its file, as FILE.unsaved-N, and the error names it. Only if that fails too is the plan printed as JSON. Either way the exit code is 1, unless a signal stopped the run, which then ends by that signal.

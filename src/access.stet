@@ -1,9 +1,9 @@
 // Makes new files that keep out everyone whom another file did.
-import backoff
 import file_changes { SaveOptions, with_uncommitted_file_in }
 import file_details
 import io
 import system { OpenFile }
+import tasks
 
 // What one class of user may do. Reading is 4, writing 2 and running 1.
 type Rights = u8 where it <= 7
@@ -28,6 +28,10 @@ pub fn Access.of(file: OpenFile) -> Access {
   }
 
   Access { user: found.user, group: found.group, mode: Mode.of(found.mode), list }
+}
+
+pub fn Access.writable_by_owner(self) -> Access {
+  Access { ..self, mode: Mode { ..@mode, owner: @mode.owner | 2 } }
 }
 
 spec fn rights_of(mode: Mode, is_owner: Bool, is_in_group: Bool) -> u8 {
@@ -109,7 +113,7 @@ fn Access.save_in(self, folder: io.Folder, name: Str, contents: [u8]) {
 }
 
 // Like `io.save_new`, but the file is never open to anyone whom this keeps out.
-pub fn Access.save_new(self, path: Path, contents: [u8]) {
+pub fn Access.save_new(self, path: Path, contents: [u8], wait: Duration = forever) {
   claim never uses files except [
     files.read,
     file_details.with_parent,
@@ -123,14 +127,16 @@ pub fn Access.save_new(self, path: Path, contents: [u8]) {
     file_changes.PendingFile.commit returned _ or io.save_new_private returned _
   }
 
-  var retries = backoff.Backoff.new(max_attempts: 5)
+  deadline = Clock.monotonic() + wait
   loop {
     file_details.with_parent(path, (folder, name) => @save_in(folder, name, contents)) catch e {
       // Another run may be saving under the same name.
-      if e.reason is :busy and retries.wait() { continue }
+      if e.reason is :busy and Clock.monotonic() < deadline and tasks.sleep(10ms) is :woke {
+        continue
+      }
 
       // A draft needs a folder that can be listed, and this doesn't.
-      if e.reason is :denied { return io.save_new_private(path, contents) }
+      if e.reason is :denied { return io.save_new_private(path, contents, wait) }
       fail e
     }
 

@@ -12,6 +12,7 @@ import system { Setting }
 import tasks
 import terminal
 import extra/term_ui as ui
+import ./access { Access }
 import ./app { App }
 import ./example
 import ./layout { Layout }
@@ -33,7 +34,7 @@ data Options {
 Options is cli.Cli { file as "FILE" }
 
 // The limits can't say which files it changes, so this says how. Nothing removes or renames one.
-claim never uses files except [files.read, io.update, write_printout, Spare.write]
+claim never uses files except [files.read, io.update, write_printout, Spare.write, Access.save_new]
 
 // How long the program has to finish after a signal such as SIGTERM.
 const time_to_stop = 5s

@@ -1,4 +1,5 @@
 // Keeps the plan in a file.
+import file_details
 import io
 import json
 import system
@@ -74,6 +75,18 @@ pub fn Storage.set_aside(self, path: Path, plan: Plan) -> Path {
 // the screen would freeze, and a signal would leave it no time to set its plan aside.
 const wait_for_turn = 250ms
 
+// `io.update` keeps a file's permissions, but would give one that has gone those of any new file.
+fn Storage.remake_if_gone(edit self, path: Path, encoded: [u8]) {
+  opened = @access else return
+  if io.stat(path) is not none { return }
+  @attempt = copy encoded
+  opened.writable_by_owner().save_new(
+    file_details.resolve_link(path),
+    encoded,
+    wait_for_turn,
+  ) catch io.Error { reason: :exists, .. } {}
+}
+
 fn Storage.write(edit self, path: Path, plan: Plan) {
   // A file that was opened is never saved over until its copy has been written.
   claim before io.update { (old @original) is none or Spare.write returned _ }
@@ -81,6 +94,7 @@ fn Storage.write(edit self, path: Path, plan: Plan) {
   if edit @original is some(original) { _ = original.write(path) }
 
   encoded = encode(plan)
+  @remake_if_gone(path, encoded)
   io.update(path, wait: wait_for_turn, found => {
     if found is some(bytes) {
       if @contents != bytes and @attempt != bytes { fail ChangedElsewhere {} }
