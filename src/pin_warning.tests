@@ -1,0 +1,72 @@
+// What the librarian is told of a pin whose face is too high for its books.
+import ./collection { Subject }
+import ./floor { Case, Shelving }
+import ./librarian { Librarian }
+import ./plan { Plan }
+import ./settings { Height }
+import ./shelf_list
+import ./signs
+import ./sketch { south, two_rows }
+
+const down = "\x1b[B"
+
+// Kids is pinned to a case whose two shelves reach 110 and 210 cm.
+fn kids_pinned(height: Height) -> Plan {
+  var plan = two_rows([100])
+  shelving = Shelving { shelves: 2, spacing: 100 }
+  plan.put_case(south(2).square, Case { facing: :south, is_double_sided: false, shelving })
+  plan.subjects.push(Subject { name: "Kids", length: 100, is_childrens: true, pin: south(2) })
+  plan.settings.childrens_height = height
+  plan
+}
+
+fn list_of(plan: Plan) -> Text { shelf_list.printout(plan, Layout.of(plan)) }
+
+fn both_end_with(plan: Plan, ending: Str) -> Bool {
+  list_of(plan).ends_with(ending) and signs.printout(plan, Layout.of(plan)).ends_with(ending)
+}
+
+test "a pin on a face with no shelf low enough is marked and warned of, and no book moves" {
+  plan = kids_pinned(each(100, 109))
+  var librarian = Librarian.new(plan)
+  expect librarian.tiles(1, 0)[1] == "___▲" and librarian.screen.contains("1 pin too high (▲)")
+  librarian.press("2" + down)
+  expect librarian.screen.contains("1 pin too high (▲)")
+    and not librarian.screen.contains("ignored")
+  expect librarian.line_with("Kids").contains("▲ at 2,1 south")
+  expect librarian.screen.contains(
+    "3.32 m is unused before this pin. Its face has no shelf low enough."
+  )
+
+  expect list_of(plan)
+    .contains("Shelf 4: Kids (72 cm)\n  Shelf 5: Kids (28 cm)\n  Shelf 6: empty\n\nRow 2, case 1")
+  expect both_end_with(plan, "\nShelved: 2 m\nOverflow: 0 m\nPin too high: Kids, at 2,1 south\n")
+}
+
+test "a shelf that's exactly at the children's height is low enough" {
+  plan = kids_pinned(110)
+  var librarian = Librarian.new(plan)
+  expect librarian.tiles(1, 0)[1].ends_with("◆") and not librarian.screen.contains("▲")
+  librarian.press("2" + down)
+  expect librarian.line_with("unused").trim() == "3.32 m is unused before this pin."
+  expect not librarian.screen.contains("▲")
+  expect list_of(plan).contains("at 2,1 south\n  Shelf 1: empty\n  Shelf 2: Kids (72 cm)\n")
+  expect both_end_with(plan, "\nOverflow: 0 m\n")
+}
+
+test "an ignored pin on the same face wins on the map, and both are warned of" {
+  var plan = kids_pinned(100)
+  plan.subjects.push(Subject { name: "C", length: 100, is_childrens: true, pin: south(2) })
+  var librarian = Librarian.new(plan)
+  expect librarian.tiles(1, 0)[1] == "___×"
+  for page in ["1", "2"] {
+    librarian.press(page)
+    expect librarian.screen.contains("1 pin too high (▲)")
+    expect librarian.screen.contains("1 pin ignored (×)")
+  }
+
+  expect both_end_with(
+    plan,
+    "\nPin too high: Kids, at 2,1 south\nPin ignored: C, at 2,1 south, is out of order\n",
+  )
+}
