@@ -1,5 +1,7 @@
 import ./librarian { Librarian }
-import ./sketch { directed, plan_of, sketch, south, two_rows, walk }
+import ./sketch {
+  directed, for_children, is_pinned_in_vain, plan_of, sketch, south, two_rows, walk,
+}
 
 // One case, with a subject in each quarter of its face. The row's number hides the first.
 fn quartered(row: Str, x: Int, y: Int) -> List<Text> {
@@ -43,19 +45,22 @@ test "a pinned face is marked at its right end, in one way if the pin works and 
 }
 
 test "the map marks every pinned face, and nothing else" (seed: u64) {
-  librarian = Librarian.new(directed(seed))
+  librarian = Librarian.new(each(directed(seed), for_children(seed)))
   plan = librarian.app.plan
   for square, _ in plan.floor.cases {
     tile = librarian.tiles(square.x, square.y).join("")
-    var pinned = Set<Face>(), ignored = Set<Face>()
+    var pinned = Set<Face>(), ignored = Set<Face>(), in_vain = Set<Face>()
     for at, subject in plan.subjects {
       if subject.pin is some(face) and face.square == square {
         pinned.add(face)
         if librarian.app.layout.pins[at] is not :works(_) { ignored.add(face) }
+        if is_pinned_in_vain(plan, at) { in_vain.add(face) }
       }
     }
 
-    expect tile.count("×") == ignored.size and tile.count("◆") == pinned.size - ignored.size
+    too_high = in_vain.difference(ignored)
+    expect tile.count("×") == ignored.size and tile.count("▲") == too_high.size
+    expect tile.count("◆") == pinned.size - ignored.size - too_high.size
   }
 }
 

@@ -6,7 +6,7 @@ import ./plan { Plan }
 import ./settings { Height }
 import ./shelf_list
 import ./signs
-import ./sketch { south, two_rows }
+import ./sketch { for_children, is_pinned_in_vain, south, two_rows }
 
 const down = "\x1b[B"
 
@@ -69,4 +69,48 @@ test "an ignored pin on the same face wins on the map, and both are warned of" {
     plan,
     "\nPin too high: Kids, at 2,1 south\nPin ignored: C, at 2,1 south, is out of order\n",
   )
+}
+
+test "the librarian is told of just those working pins whose faces couldn't hold their books" (
+  seed: u64,
+) {
+  plan = for_children(seed)
+  layout = Layout.of(plan)
+  var librarian = Librarian.new(plan), lines = ""
+  floor_page = copy librarian.screen
+  librarian.press("2")
+  for at, subject in plan.subjects {
+    is_in_vain = is_pinned_in_vain(plan, at)
+    expect librarian.line_with(subject.name).contains("▲") == is_in_vain
+    expect librarian.screen.contains("Its face has no shelf low enough.") == is_in_vain
+    librarian.press(down)
+    face = subject.pin else continue
+    if is_in_vain {
+      lines.add("Pin too high: {subject.name}, at {face.label()}\n")
+    }
+
+    if layout.pins[at].problem() is some(problem) {
+      lines.add("Pin ignored: {subject.name}, at {face.label()}, is {problem}\n")
+    }
+  }
+
+  expect both_end_with(plan, " m\n{lines}")
+  count = lines.count("too high")
+  warning = if count == 1 { "1 pin too high (▲)" } else { "{count} pins too high (▲)" }
+  for page in [floor_page, librarian.screen] {
+    expect if count == 0 { not page.contains("▲") } else { page.contains(warning) }
+  }
+}
+
+// Otherwise the generated tests could pass without having met one.
+test "plans for children often have such a pin, with books and without" {
+  var lengths = List<Int>()
+  for seed in 0..200 {
+    plan = for_children(u64(seed))
+    for at, subject in plan.subjects {
+      if is_pinned_in_vain(plan, at) { lengths.push(subject.length) }
+    }
+  }
+
+  expect lengths.size >= 10 and lengths.has(0)
 }

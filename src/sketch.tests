@@ -128,6 +128,14 @@ pub fn directed(seed: u64) -> Plan {
   plan
 }
 
+// A directed plan that's mostly children's books, with a height near that of the bottom shelves.
+pub fn for_children(seed: u64) -> Plan {
+  var plan = directed(seed), rng = random.new(seed ^ 1)
+  plan.settings.childrens_height = 10 * (2 + rng.below(5)) - rng.below(2)
+  for edit subject in plan.subjects { subject.is_childrens = rng.below(4) > 0 }
+  plan
+}
+
 // Two rows of three cases along one wall, with subjects of these lengths that are named A, B and C.
 pub fn two_rows(lengths: [Length]) -> Plan {
   var floor = sketch(["vvv.vvv.", "........", "........", "........"])
@@ -148,6 +156,16 @@ pub fn beginning(plan: Plan, subject: Size) -> Text {
   }
 
   "nowhere"
+}
+
+// The subject's pin works, but if it had a single centimetre of books they wouldn't go on that
+// face.
+pub fn is_pinned_in_vain(plan: Plan, subject: Size) -> Bool {
+  var tried = plan
+  tried.subjects[subject].length = 1
+  layout = Layout.of(tried)
+  layout.pins[subject] is :works(turn)
+    and not layout.bays[turn].stretches.any(stretch => stretch.subject == subject)
 }
 
 // Counts the cases back to the row's left end.
