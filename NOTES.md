@@ -31,7 +31,8 @@ None.
 - A pin moves and turns with its case. Removing the case, or that side of it, clears the pin in the same step of undo, and says whose it was. Editing or reordering a subject keeps its start and its pin.
 - The Subjects page shows nothing for "straight on", and shows a pin in place of its subject's start. Selecting a subject whose pin is ignored says why, and which start it uses.
 - Pinning begins wherever the floor's cursor was, with the first face in the front view chosen. Moving the cursor chooses the first again.
-- While any pin is ignored, the Floor and Subjects pages warn of it. The printout then ends with a line for each, in the subjects' order, which says that it's off the path, or else out of order.
+- A working pin is too high if its subject is children's books and no shelf of its face is low enough, even if the subject has no books. It still works. An ignored pin is never called too high.
+- While any pin is ignored or too high, the Floor and Subjects pages warn of it, with a line for each of the two. Both printouts then end with a line for each such pin, in the subjects' order. An ignored one's says that it's off the path, or else out of order.
 - A face takes its turn when the path first passes it on the left hand. One that's only ever passed on the right takes its turn when it's first passed.
 - Faces that look onto one square take their turns clockwise from behind the walker. Those before the way out are on the left hand, which at a dead end is all of them. A step by itself counts as heading east.
 - Room to grow is one share of every shelf, left empty at its right end, and isn't set for each subject. It's rounded up to a whole centimetre on each shelf, and starts at 20%.

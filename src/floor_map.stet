@@ -3,11 +3,11 @@
 import extra/tui { Frame, Style }
 import ./app { App }
 import ./breaks { Break }
-import ./collection { Subject }
 import ./floor { Case, Face, Floor }
 import ./grid { Direction, Room, Square }
 import ./layout { Bay, Layout }
 import ./palette { faint }
+import ./plan { Plan }
 import ./route
 
 pub const tile_columns = 4
@@ -129,9 +129,13 @@ fn Window.paint_pin(edit self, face: Face, char: Char) {
 }
 
 // Ignored pins are marked last, so that a working one on the same face doesn't hide the trouble.
-fn Window.paint_pins(edit self, subjects: [Subject], layout: Layout) {
-  for subject in subjects { @paint_pin(subject.pin else continue, palette.working_pin) }
-  for at, subject in subjects {
+fn Window.paint_pins(edit self, plan: Plan, layout: Layout) {
+  for at, subject in plan.subjects {
+    mark = if layout.is_pin_too_high(at, plan) { palette.too_high_pin } else { palette.working_pin }
+    @paint_pin(subject.pin else continue, mark)
+  }
+
+  for at, subject in plan.subjects {
     if subject.pin is some(face) and layout.pins[at].is_ignored() {
       @paint_pin(face, palette.ignored_pin)
     }
@@ -215,7 +219,7 @@ pub fn draw(edit frame: Frame, app: App) {
   var window = Window.around(app.cursor, app.plan.floor.room, frame)
   window.paint_floor(app.plan.floor, app.layout)
   window.paint_row_numbers(app.layout)
-  window.paint_pins(app.plan.subjects, app.layout)
+  window.paint_pins(app.plan, app.layout)
   window.paint_path(app.plan.floor.path)
   window.paint_breaks(app.layout.breaks)
   if app.mode is :carrying(from) and app.plan.floor.is_open(app.cursor) {

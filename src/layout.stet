@@ -313,3 +313,48 @@ pub fn Layout.unused_before_pin(self, subject: Size) -> Int? {
   first = if previous is some(:works(earlier)) { earlier } else { 0 }
   @bays[first..turn].sum(bay => bay.capacity - bay.filled())
 }
+
+// Whether the subject has a working pin on a face with no shelf that's low enough for it. `plan` is
+// the one that this is the layout of.
+pub fn Layout.is_pin_too_high(self, subject: Size, plan: Plan) -> Bool {
+  claim result
+    == (@pins[subject] is :works(turn) and every level in 0..@bays[turn].shelving.shelves {
+      not shelf_rules.is_within_reach(subject, @bays[turn].shelving, level, plan)
+    })
+
+  :works(turn) = @pins[subject] else return false
+  shelving = @bays[turn].shelving
+  not shelf_at(shelving, shelving.shelves - 1).suits(plan.subjects[subject], plan.settings)
+}
+
+// Unless its pin is ignored or too high, a subject with any books has some on the pin's face.
+pub proof fn pins_hold_their_books(plan: Plan, at: Size) {
+  claim if at < plan.subjects.size
+      and plan.subjects[at].length > 0
+      and Layout.of(plan) returns layout
+      and layout.pins[at] is :works(turn)
+      and layout.is_pin_too_high(at, plan) returns false {
+    any stretch in layout.bays[turn].stretches { stretch.subject == at }
+  }
+
+  if at < plan.subjects.size
+      and Layout.of(plan) returns layout
+      and layout.pins[at] is :works(turn) {
+    no_start_passes_pin(layout, plan, at, turn, at)
+    bay = layout.bays[turn]
+    bottom = bay.shelving.shelves - 1
+    prove not shelf_rules.is_kept_for_later(at, turn, layout.pins)
+    prove not shelf_rules.is_skipped(at, turn, bottom, layout.starts, layout.pins, plan)
+    prove every earlier in 0..at {
+      not shelf_rules.goes_past(layout.bays, earlier, turn, bottom)
+    }
+
+    prove every stretch in bay.stretches { stretch.subject >= at }
+    if plan.subjects[at].length > 0 and layout.placements[at].overflow == 0 {
+      prove any other in layout.bays { shelf_rules.length_in(other.stretches, at) != 0 }
+      prove any other in layout.bays {
+        any stretch in other.stretches { stretch.subject == at }
+      }
+    }
+  }
+}

@@ -11,6 +11,7 @@ pub const trouble = Style { color: :red, bold: true }
 pub const faint = Style { dim: true }
 
 pub const working_pin = '◆'
+pub const too_high_pin = '▲'
 pub const ignored_pin = '×'
 
 pub fn letter(subject: Size) -> Char { Char(letters[subject % letters.size]) }

@@ -138,7 +138,7 @@ pub fn Shelf.capacity(self, settings: Settings) -> Size {
   @width * (100 - settings.growth_percent) / 100
 }
 
-fn Shelf.suits(self, subject: Subject, settings: Settings) -> Bool {
+pub fn Shelf.suits(self, subject: Subject, settings: Settings) -> Bool {
   not subject.is_childrens or @top <= settings.childrens_height
 }
 

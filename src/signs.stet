@@ -92,7 +92,8 @@ pub fn sign(index: Size, plan: Plan, layout: Layout) -> List<Text> {
   lines
 }
 
-// Returns how much is shelved, then what didn't fit, and then the pins that were ignored.
+// Returns how much is shelved, then what didn't fit, and then the pins that are too high or
+// ignored.
 pub fn summary(plan: Plan, layout: Layout) -> Text {
   var text = "Shelved: {metres(layout.shelved())} m\nOverflow: {metres(layout.overflow())} m\n"
   for at, placement in layout.placements {
@@ -102,8 +103,11 @@ pub fn summary(plan: Plan, layout: Layout) -> Text {
   }
 
   for at, subject in plan.subjects {
-    if subject.pin is some(face) and layout.pins[at].problem() is some(problem) {
+    face = subject.pin else continue
+    if layout.pins[at].problem() is some(problem) {
       text.add("Pin ignored: {subject.name}, at {face.label()}, is {problem}\n")
+    } else if layout.is_pin_too_high(at, plan) {
+      text.add("Pin too high: {subject.name}, at {face.label()}\n")
     }
   }
 

@@ -332,3 +332,33 @@ proof fn subject_starts_as_told(work: Work, plan: Plan, subject: Int) {
     }
   }
 }
+
+// ## A pin's face
+
+// Of the subjects up to `last`, none starts further on than the top of a later one's pinned face.
+proof fn no_start_passes_pin(layout: Layout, plan: Plan, pinned: Size, turn: Size, last: Int) {
+  require layout.pins.size == layout.starts.size == plan.subjects.size
+  require last <= pinned < plan.subjects.size and turn < layout.bays.size
+  require layout.pins[pinned] is :works(taken) and taken == turn
+  require pins.are_right(layout.pins, plan.subjects, layout.turn_of)
+  require every at, subject in plan.subjects {
+    shelf_rules.starts_as_told(
+      at, subject.start, layout.starts, layout.pins, layout.bays, layout.row_of,
+    )
+  }
+
+  claim every told in 0..=last { not shelf_rules.comes_before(turn, 0, layout.starts[told]) }
+
+  if last >= 0 {
+    no_start_passes_pin(layout, plan, pinned, turn, last - 1)
+    prove last == pinned or shelf_rules.is_kept_for_later(last, turn, layout.pins)
+    prove shelf_rules.starts_as_told(
+      last,
+      plan.subjects[last].start,
+      layout.starts,
+      layout.pins,
+      layout.bays,
+      layout.row_of,
+    )
+  }
+}
