@@ -349,16 +349,5 @@ proof fn no_start_passes_pin(layout: Layout, plan: Plan, pinned: Size, turn: Siz
 
   claim every told in 0..=last { not shelf_rules.comes_before(turn, 0, layout.starts[told]) }
 
-  if last >= 0 {
-    no_start_passes_pin(layout, plan, pinned, turn, last - 1)
-    prove last == pinned or shelf_rules.is_kept_for_later(last, turn, layout.pins)
-    prove shelf_rules.starts_as_told(
-      last,
-      plan.subjects[last].start,
-      layout.starts,
-      layout.pins,
-      layout.bays,
-      layout.row_of,
-    )
-  }
+  if last >= 0 { no_start_passes_pin(layout, plan, pinned, turn, last - 1) }
 }
