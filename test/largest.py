@@ -99,3 +99,15 @@ with open("pinned.json") as file:
     saved = json.load(file)["subjects"]
 assert saved[0]["pin"] == {"square": {"x": 2, "y": 1}, "direction": "north"}, saved[0]
 assert sum("pin" in subject for subject in saved) == len(subjects) // 2 - 2 + 1
+
+# The same pins on children's books, with every shelf too high for them.
+for subject in subjects:
+    subject["is_childrens"] = "pin" in subject
+with open("high.json", "w") as file:
+    json.dump({"floor": floor, "subjects": subjects, "settings": {"childrens_height": 19}}, file)
+
+type_into("high.json", b"23sq")
+with open("high.txt", encoding="utf-8") as file:
+    high = file.read()
+assert high.count("\nPin ignored: ") == text.count("\nPin ignored: ")
+assert high.count("\nPin ignored: ") + high.count("\nPin too high: ") == len(subjects) // 2
