@@ -89,9 +89,9 @@ fn Access.share(self, file: OpenFile, usual: Access) {
   made = file_details.metadata_of(file)
   mode = @bits_for(Access { ..usual, user: made.user, group: made.group })
   if made.mode == mode { return }
-  file_details.set_metadata(file, mode: mode)
 
-  // Some disks, such as a memory stick, ignore modes.
+  // Some disks, such as a memory stick, refuse a mode or ignore it.
+  file_details.set_metadata(file, mode: mode) catch _ {}
   if file_details.metadata_of(file).mode & ~mode != 0 { fail system.FsError.unsupported }
 }
 

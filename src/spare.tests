@@ -72,6 +72,7 @@ test "a disk that ignores modes gets no spare file that it would leave too open"
   if mode == 0o755 {
     expect io.read_text(write_unsaved("new", access)) == "new"
   } else {
+    if each(false, true) { FileControl.chmod_in.answer_next(:failed(:denied)) }
     expect write_unsaved("new", access) fails io.Error { reason: :unsupported, .. }
     expect Fs.files.keys() == ["plan"]
   }
