@@ -343,6 +343,8 @@ pub proof fn pins_hold_their_books(plan: Plan, at: Size) {
     no_start_passes_pin(layout, plan, at, turn, at)
     bay = layout.bays[turn]
     bottom = bay.shelving.shelves - 1
+
+    // Nothing but its height can keep the subject off the bottom shelf.
     prove not shelf_rules.is_kept_for_later(at, turn, layout.pins)
     prove not shelf_rules.is_skipped(at, turn, bottom, layout.starts, layout.pins, plan)
     prove every earlier in 0..at {
@@ -350,6 +352,8 @@ pub proof fn pins_hold_their_books(plan: Plan, at: Size) {
     }
 
     prove every stretch in bay.stretches { stretch.subject >= at }
+
+    // Books that neither overflow nor stay on this face have gone past that shelf.
     if plan.subjects[at].length > 0 and layout.placements[at].overflow == 0 {
       prove any other in layout.bays { shelf_rules.length_in(other.stretches, at) != 0 }
       prove any other in layout.bays {

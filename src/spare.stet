@@ -60,7 +60,7 @@ pub fn Spare.write(edit self, beside: Path) -> Path {
     Spare.save_as returned _ or Spare.is_on_disk returned true
   }
 
-  claim if old @is_written { Spare.save_as never called }
+  claim if old @is_written { io.save_new never called and Access.save_new never called }
 
   if not @is_written {
     if @is_on_disk() { io.sync_parent(beside) } else { @create(beside) }
