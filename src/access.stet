@@ -82,12 +82,13 @@ fn Access.share(self, file: OpenFile, usual: Access) {
     file_details.set_metadata(file, user: @user) catch _ {}
   }
 
-  if @bits_for(usual) != @bits_for(Access { ..usual, group: @group }) {
+  owned = Access { ..usual, user: file_details.metadata_of(file).user }
+  if @bits_for(owned) != @bits_for(Access { ..owned, group: @group }) {
     file_details.set_metadata(file, group: @group) catch _ {}
   }
 
   made = file_details.metadata_of(file)
-  mode = @bits_for(Access { ..usual, user: made.user, group: made.group })
+  mode = @bits_for(Access { ..owned, group: made.group })
   if made.mode == mode { return }
 
   // Some disks, such as a memory stick, refuse a mode or ignore it.

@@ -86,3 +86,14 @@ test "a folder that can't be listed still takes a spare file, which is private" 
   path = unsaved.write("drop/plan")
   expect io.read_text(path) == "new" and file_details.metadata(path, follow: true)?.mode == 0o600
 }
+
+test "root gives a spare file the plan's owner and group, even if the group may do more" {
+  (Fs.default_umask, Fs.ignores_modes) = (0o002, true)
+  mode = each(0o640, 0o020)
+  io.save("plan", "plan")
+  file_details.chown("plan", 1001, 1000)
+  file_details.chmod("plan", mode)
+  path = write_unsaved("new", Access.of(io.open("plan").handle))
+  made = file_details.metadata(path, follow: true) else panic("it was written")
+  expect (made.user, made.group, made.mode) == (1001, 1000, mode)
+}
