@@ -1,10 +1,11 @@
 import random
 import ./collection { Length, Subject }
+import ./generators { Scatter, directed, furnished }
 import ./grid { Direction, Square }
 import ./layout { Layout }
 import ./librarian { Librarian, answers }
 import ./plan { Plan }
-import ./sketch { Scatter, directed, furnished, plan_of, sketch, walk }
+import ./sketch { plan_of, sketch, walk }
 
 fn walked(rows: [Str], x: Int, y: Int, moves: Str, length: Length = 100_000) -> Plan {
   var floor = sketch(rows)

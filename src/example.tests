@@ -1,6 +1,6 @@
 import ./layout { Layout }
+import ./questions { overflows }
 import ./rows
-import ./sketch { overflows }
 
 test "the example has one leap, a little overflow and no face that's missed" {
   layout = Layout.of(plan())

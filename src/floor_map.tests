@@ -1,7 +1,8 @@
+import ./fixtures { south, two_rows }
+import ./generators { directed, for_children }
 import ./librarian { Librarian }
-import ./sketch {
-  directed, for_children, is_pinned_in_vain, plan_of, sketch, south, two_rows, walk,
-}
+import ./questions { is_pinned_in_vain }
+import ./sketch { plan_of, sketch, walk }
 
 // One case, with a subject in each quarter of its face. The row's number hides the first.
 fn quartered(row: Str, x: Int, y: Int) -> List<Text> {

@@ -1,7 +1,8 @@
 import ./floor { Case, Floor }
+import ./generators { furnished }
 import ./grid { Direction, Room, Square }
 import ./librarian { Librarian }
-import ./sketch { furnished, plan_of, sketch, walk }
+import ./sketch { plan_of, sketch, walk }
 
 test "a face is shown from its front, with its room to grow on the right" {
   var floor = sketch([".", "^"])

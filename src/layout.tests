@@ -1,5 +1,6 @@
 import ./collection { Subject }
-import ./sketch { Scatter, plan_of, sketch, walk }
+import ./generators { Scatter }
+import ./sketch { plan_of, sketch, walk }
 
 test "a case fills from the top shelf down, and each shelf from the left" {
   var floor = sketch(["vv", ".."])

@@ -5,9 +5,10 @@ import tasks
 import unix { FakeTerminal, Metadata }
 import extra/tui
 import ./endings { Ending }
+import ./fixtures { two_rows }
+import ./generators { directed }
 import ./librarian { after }
 import ./plan { Plan }
-import ./sketch { directed, two_rows }
 
 with Env = FakeEnv { vars: Map(), arguments: ["plan.json"] },
   Fs, Disk, FileInfo, FileControl = FakeDisk.new(),

@@ -1,12 +1,14 @@
 // What the librarian is told of a pin whose face is too high for its books.
 import ./collection { Subject }
+import ./fixtures { south, two_rows }
 import ./floor { Case, Shelving }
+import ./generators { for_children }
 import ./librarian { Librarian }
 import ./plan { Plan }
+import ./questions { is_pinned_in_vain }
 import ./settings { Height }
 import ./shelf_list
 import ./signs
-import ./sketch { for_children, is_pinned_in_vain, south, two_rows }
 
 const down = "\x1b[B"
 

@@ -1,5 +1,7 @@
+import ./fixtures { south, two_rows }
+import ./generators { directed }
 import ./layout { Layout }
-import ./sketch { beginning, directed, overflows, south, two_rows }
+import ./questions { beginning, overflows }
 
 test "earlier subjects stop short of a pin, even if later shelves are free" {
   var plan = two_rows([1000, 200, 300])

@@ -1,6 +1,8 @@
+import ./fixtures { south, two_rows }
+import ./generators { directed }
 import ./grid { Direction }
 import ./librarian { Librarian, answers }
-import ./sketch { beginning, directed, south, two_rows }
+import ./questions { beginning }
 
 fn pins_of(librarian: Librarian) -> List<Text> {
   librarian.app.plan.subjects.map(subject => subject.pin?.label() else "none")

@@ -1,4 +1,5 @@
-import ./sketch { Scatter, furnished, sketch, walk }
+import ./generators { Scatter, furnished }
+import ./sketch { sketch, walk }
 
 // Names each face by its square, counted from 0, and the first letter of its direction.
 fn order(rows: [Str], x: Int, y: Int, moves: Str) -> Text {

@@ -1,5 +1,6 @@
+import ./generators { Scatter, furnished }
 import ./layout { Layout }
-import ./sketch { Scatter, furnished, plan_of, sketch, walk }
+import ./sketch { plan_of, sketch, walk }
 
 fn described(floor: Floor) -> List<Text> {
   Layout.of(plan_of(floor, [])).rows.map(row => {

@@ -1,8 +1,9 @@
 import ./collection { Subject }
 import ./example
-import ./sketch {
-  Scatter, case_number, directed, furnished, plan_of, sketch, south, two_rows, walk,
-}
+import ./fixtures { south, two_rows }
+import ./generators { Scatter, directed, furnished }
+import ./questions { case_number }
+import ./sketch { plan_of, sketch, walk }
 
 fn list_of(plan: Plan) -> Text { printout(plan, Layout.of(plan)) }
 

@@ -1,8 +1,9 @@
 import ./example
+import ./fixtures { south, two_rows }
+import ./generators { Scatter, directed, furnished }
 import ./librarian { Librarian, after }
-import ./sketch {
-  Scatter, beginning, case_number, directed, furnished, plan_of, sketch, south, two_rows, walk,
-}
+import ./questions { beginning, case_number }
+import ./sketch { plan_of, sketch, walk }
 
 fn sign_of(index: Size, plan: Plan) -> List<Text> { sign(index, plan, Layout.of(plan)) }
 

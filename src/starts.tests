@@ -1,11 +1,12 @@
 // Where subjects begin on the real cases, by the words of the rules.
 import ./collection { Start }
+import ./fixtures { two_rows }
 import ./floor { Face }
+import ./generators { Scatter, directed, furnished }
 import ./layout { Layout }
 import ./plan { Plan }
-import ./sketch {
-  Scatter, beginning, directed, furnished, overflows, plan_of, sketch, two_rows, walk,
-}
+import ./questions { beginning, overflows }
+import ./sketch { plan_of, sketch, walk }
 
 test "each start goes on to its own kind of empty place" {
   var plan = two_rows([100, 100])

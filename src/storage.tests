@@ -1,9 +1,9 @@
 import sim
 import system { FakeDisk }
 import tasks
+import ./generators { Scatter, directed }
 import ./layout { Layout }
 import ./signs
-import ./sketch { Scatter, directed }
 
 with Fs, Disk, FileInfo, FileControl = FakeDisk.new()
 

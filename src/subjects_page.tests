@@ -1,8 +1,10 @@
 import ./collection { Start }
+import ./fixtures { south, two_rows }
 import ./floor { Case, Face, Floor }
 import ./grid { Room, Square }
 import ./librarian { Librarian, after }
-import ./sketch { beginning, plan_of, south, two_rows }
+import ./questions { beginning }
+import ./sketch { plan_of }
 
 const up = "\x1b[A"
 const down = "\x1b[B"
