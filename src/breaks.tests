@@ -1,6 +1,6 @@
 import random
 import ./collection { Length, Subject }
-import ./generators { Scatter, directed, furnished }
+import ./generators { Scatter, plan_with_rows, plan_with_starts_and_pins }
 import ./grid { Direction, Square }
 import ./layout { Layout }
 import ./librarian { Librarian, answers }
@@ -122,13 +122,13 @@ test "every long walk and every step backwards is a break, and nothing else is" 
   var scattered = scatter.plan()
   scattered.subjects.push(Subject { name: "The rest", length: 5000 })
   scattered.settings.longest_walk = 2
-  for plan in [scattered, furnished(seed), directed(seed)] {
+  for plan in [scattered, plan_with_rows(seed), plan_with_starts_and_pins(seed)] {
     layout = Layout.of(plan)
     expect layout.breaks == plain_breaks(plan, layout)
   }
 }
 
-// A furnished floor's path seldom skips about within one row.
+// A generated path seldom skips about within one row.
 test "in whatever order an aisle's faces fill, the breaks are just its jumps back" (seed: u64) {
   var rng = random.new(seed)
   var floor = sketch(
@@ -144,8 +144,8 @@ test "in whatever order an aisle's faces fill, the breaks are just its jumps bac
 }
 
 // Otherwise the generated tests could pass without having met one.
-test "furnished floors often have each kind of break" {
-  found = List.filled_by(100, seed => kinds(furnished(u64(seed))))
+test "generated plans often have each kind of break" {
+  found = List.filled_by(100, seed => kinds(plan_with_rows(u64(seed))))
   expect found.count(of_floor => of_floor.any(kind => kind is :leap(_))) >= 10
   expect found.count(of_floor => of_floor.has(:backwards)) >= 10
   expect found.count(of_floor => of_floor.has(:cut_off)) >= 5
@@ -202,7 +202,7 @@ test "n says when there's no way to walk, and which subject begins there" {
 }
 
 test "the map marks both ends of every leap and each step backwards, and nothing else" (seed: u64) {
-  librarian = Librarian.new(furnished(seed))
+  librarian = Librarian.new(plan_with_rows(seed))
   var marks = Map<Face, Text>()
   for found in librarian.app.layout.breaks {
     if found.kind is :backwards {
@@ -226,7 +226,7 @@ test "the map marks both ends of every leap and each step backwards, and nothing
 }
 
 test "n visits every break in turn, and starts again" (seed: u64) {
-  var librarian = Librarian.new(furnished(seed))
+  var librarian = Librarian.new(plan_with_rows(seed))
   all = copy librarian.app.layout.breaks
   for at, found in all + all.first_items(1) {
     librarian.press("n")

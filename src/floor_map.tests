@@ -1,5 +1,5 @@
 import ./fixtures { south, two_rows }
-import ./generators { directed, for_children }
+import ./generators { plan_for_children, plan_with_starts_and_pins }
 import ./librarian { Librarian }
 import ./questions { is_pinned_in_vain }
 import ./sketch { plan_of, sketch, walk }
@@ -46,7 +46,7 @@ test "a pinned face is marked at its right end, in one way if the pin works and 
 }
 
 test "the map marks every pinned face, and nothing else" (seed: u64) {
-  librarian = Librarian.new(each(directed(seed), for_children(seed)))
+  librarian = Librarian.new(each(plan_with_starts_and_pins(seed), plan_for_children(seed)))
   plan = librarian.app.plan
   for square, _ in plan.floor.cases {
     tile = librarian.tiles(square.x, square.y).join("")

@@ -1,5 +1,5 @@
 import ./floor { Case, Floor }
-import ./generators { furnished }
+import ./generators { plan_with_rows }
 import ./grid { Direction, Room, Square }
 import ./librarian { Librarian }
 import ./sketch { plan_of, sketch, walk }
@@ -21,7 +21,7 @@ test "both faces of a case are shown, even one that's off the path" {
 }
 
 test "at a column to a centimetre, a face shows each book on its own shelf" (seed: u64) {
-  app = App.new(furnished(seed))
+  app = App.new(plan_with_rows(seed))
   for bay in app.layout.bays {
     var frame = Frame.new((bay.shelving.width, bay.shelving.shelves))
     draw_face(edit frame, app, bay.face)

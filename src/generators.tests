@@ -6,30 +6,31 @@ import ./grid { Direction, Room, Square }
 import ./plan { Plan }
 import ./settings { GrowthPercent, Settings }
 
-// A generated floor is small, so that cases and steps often meet.
-pub type Spot = Int where 0 <= it < 30
+// A generated floor is 6 by 5 m, so that cases and steps often meet. Its squares are numbered in
+// reading order.
+pub type SquareNumber = Int where 0 <= it < 30
 
 pub type Amount = Int where 0 <= it <= 1000
 pub type LowHeight = Int where 0 <= it <= 250
 
 pub data Scatter {
-  cases: List<(Spot, Direction, Bool, Shelving)>,
-  strokes: List<(Spot, List<Direction>)>,
+  cases: List<(SquareNumber, Direction, Bool, Shelving)>,
+  strokes: List<(SquareNumber, List<Direction>)>,
   subjects: List<(Amount, Bool)>,
   growth_percent: GrowthPercent,
   childrens_height: LowHeight,
 }
 
-fn square_of(spot: Spot) -> Square { Square { x: spot % 6, y: spot / 6 } }
+fn square_of(number: SquareNumber) -> Square { Square { x: number % 6, y: number / 6 } }
 
 pub fn Scatter.floor(self) -> Floor {
   var floor = Floor.new(Room { width: 6, depth: 5 })
-  for (spot, facing, is_double_sided, shelving) in @cases {
-    floor.place(square_of(spot), Case { facing, is_double_sided, shelving })
+  for (number, facing, is_double_sided, shelving) in @cases {
+    floor.place(square_of(number), Case { facing, is_double_sided, shelving })
   }
 
-  for (spot, moves) in @strokes {
-    var at = square_of(spot)
+  for (number, moves) in @strokes {
+    var at = square_of(number)
     _ = floor.extend_path(at)
     for move in moves {
       if floor.extend_path(at.step(move)) { at = at.step(move) }
@@ -84,7 +85,7 @@ fn add_stroke(edit floor: Floor, edit rng: random.Rng) {
 
 // A Scatter seldom has two cases side by side, or a path that passes them. This has rows of small
 // cases, a path that goes along them either way and wanders, and about enough books to fill them.
-pub fn furnished(seed: u64) -> Plan {
+pub fn plan_with_rows(seed: u64) -> Plan {
   var rng = random.new(seed), floor = Floor.new(Room { width: 6, depth: 5 })
   for _ in 0..2 + rng.below(4) { add_row(edit floor, edit rng) }
   for _ in 0..2 + rng.below(6) { add_stroke(edit floor, edit rng) }
@@ -104,9 +105,9 @@ pub fn furnished(seed: u64) -> Plan {
   Plan { floor, subjects, settings }
 }
 
-// A furnished floor, with more and smaller subjects that are told where to start.
-pub fn directed(seed: u64) -> Plan {
-  var plan = furnished(seed), rng = random.new(~seed)
+// A plan with rows, but with more and smaller subjects that are told where to start.
+pub fn plan_with_starts_and_pins(seed: u64) -> Plan {
+  var plan = plan_with_rows(seed), rng = random.new(~seed)
   faces = plan.floor.faces()
   plan.subjects = List.filled_by(1 + rng.below(9), at => Subject {
     name: "Subject {at}",
@@ -119,9 +120,10 @@ pub fn directed(seed: u64) -> Plan {
   plan
 }
 
-// A directed plan that's mostly children's books, with a height near that of the bottom shelves.
-pub fn for_children(seed: u64) -> Plan {
-  var plan = directed(seed), rng = random.new(seed ^ 1)
+// A plan with starts and pins that's mostly children's books, with a height near that of the bottom
+// shelves.
+pub fn plan_for_children(seed: u64) -> Plan {
+  var plan = plan_with_starts_and_pins(seed), rng = random.new(seed ^ 1)
   plan.settings.childrens_height = 10 * (2 + rng.below(5)) - rng.below(2)
   for edit subject in plan.subjects { subject.is_childrens = rng.below(4) > 0 }
   plan

@@ -6,7 +6,7 @@ import unix { FakeTerminal, Metadata }
 import extra/tui
 import ./endings { Ending }
 import ./fixtures { two_rows }
-import ./generators { directed }
+import ./generators { plan_with_starts_and_pins }
 import ./librarian { after }
 import ./plan { Plan }
 
@@ -745,7 +745,12 @@ test "a printout replaces just the files that are empty, or begin as its own kin
 ) {
   run_as_written()
   set_time_limit(120s)
-  earlier = if was_list { list_of(directed(seed)) } else { signs_of(directed(seed)) }
+  earlier = if was_list {
+    list_of(plan_with_starts_and_pins(seed))
+  } else {
+    signs_of(plan_with_starts_and_pins(seed))
+  }
+
   paragraphs = earlier.utf8_lossy().split_text("\n\n").map(text => Text(text))
   var file = paragraphs[Int(paragraph) % paragraphs.size..].join("\n\n").into_bytes()
   for slip in slips { (slip else continue).apply(edit file) }

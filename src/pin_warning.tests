@@ -2,7 +2,7 @@
 import ./collection { Subject }
 import ./fixtures { south, two_rows }
 import ./floor { Case, Shelving }
-import ./generators { for_children }
+import ./generators { plan_for_children }
 import ./librarian { Librarian }
 import ./plan { Plan }
 import ./questions { is_pinned_in_vain }
@@ -76,7 +76,7 @@ test "an ignored pin on the same face wins on the map, and both are warned of" {
 test "the librarian is told of just those working pins whose faces couldn't hold their books" (
   seed: u64,
 ) {
-  plan = for_children(seed)
+  plan = plan_for_children(seed)
   layout = Layout.of(plan)
   var librarian = Librarian.new(plan), lines = ""
   floor_page = copy librarian.screen
@@ -108,7 +108,7 @@ test "the librarian is told of just those working pins whose faces couldn't hold
 test "plans for children often have such a pin, with books and without" {
   var lengths = List<Int>()
   for seed in 0..200 {
-    plan = for_children(u64(seed))
+    plan = plan_for_children(u64(seed))
     for at, subject in plan.subjects {
       if is_pinned_in_vain(plan, at) { lengths.push(subject.length) }
     }

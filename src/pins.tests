@@ -1,5 +1,5 @@
 import ./fixtures { south, two_rows }
-import ./generators { directed }
+import ./generators { plan_with_starts_and_pins }
 import ./layout { Layout }
 import ./questions { beginning, overflows }
 
@@ -60,8 +60,8 @@ test "an ignored pin doesn't put a later one out of order" {
 }
 
 // Otherwise the generated tests could pass without having met one.
-test "directed plans often have each kind of pin, and several that work" {
-  layouts = List.filled_by(100, seed => Layout.of(directed(u64(seed))))
+test "generated plans often have each kind of pin, and several that work" {
+  layouts = List.filled_by(100, seed => Layout.of(plan_with_starts_and_pins(u64(seed))))
   expect layouts.count(layout => layout.pins.has(:off_path)) >= 10
   expect layouts.count(layout => layout.pins.has(:out_of_order)) >= 10
   expect layouts.count(layout => layout.pins.count(pin => pin is :works(_)) >= 2) >= 10

@@ -1,5 +1,5 @@
 import ./fixtures { south, two_rows }
-import ./generators { directed }
+import ./generators { plan_with_starts_and_pins }
 import ./grid { Direction }
 import ./librarian { Librarian, answers }
 import ./questions { beginning }
@@ -65,7 +65,7 @@ test "whatever is done to the cases, a pin is on the side that it was put on, wh
   seed: u64,
   steps: List<(u8, u8)>,
 ) {
-  var plan = directed(seed)
+  var plan = plan_with_starts_and_pins(seed)
   for at, square in plan.floor.cases.keys() {
     var case = copy plan.floor.cases[square]
     case.shelving.width = 10 + at

@@ -1,4 +1,4 @@
-import ./generators { Scatter, furnished }
+import ./generators { Scatter, plan_with_rows }
 import ./sketch { sketch, walk }
 
 // Names each face by its square, counted from 0, and the first letter of its direction.
@@ -108,7 +108,7 @@ test "each face takes its turn when it's first on the left hand, or else first p
   scatter: Scatter,
   seed: u64,
 ) {
-  for floor in [scatter.floor(), furnished(seed).floor] {
+  for floor in [scatter.floor(), plan_with_rows(seed).floor] {
     expect faces_in_order(floor) == plain_order(floor)
   }
 }

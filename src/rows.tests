@@ -1,4 +1,4 @@
-import ./generators { Scatter, furnished }
+import ./generators { Scatter, plan_with_rows }
 import ./layout { Layout }
 import ./sketch { plan_of, sketch, walk }
 
@@ -33,7 +33,7 @@ test "every face is in exactly one row" (scatter: Scatter) {
 test "rows are whole, run from left to right, and are numbered as the path reaches them" (
   seed: u64,
 ) {
-  plan = furnished(seed)
+  plan = plan_with_rows(seed)
   layout = Layout.of(plan)
   for face in plan.floor.faces() {
     faces = layout.rows[layout.row_number(face) - 1].faces
@@ -47,7 +47,7 @@ test "rows are whole, run from left to right, and are numbered as the path reach
 }
 
 test "a subject's rows are just those that hold some of it" (seed: u64) {
-  plan = furnished(seed)
+  plan = plan_with_rows(seed)
   layout = Layout.of(plan)
   for subject in 0..plan.subjects.size {
     bays = layout.bays.filter(bay => bay.stretches.any(stretch => stretch.subject == subject))

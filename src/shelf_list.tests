@@ -1,7 +1,7 @@
 import ./collection { Subject }
 import ./example
 import ./fixtures { south, two_rows }
-import ./generators { Scatter, directed, furnished }
+import ./generators { Scatter, plan_with_rows, plan_with_starts_and_pins }
 import ./questions { case_number }
 import ./sketch { plan_of, sketch, walk }
 
@@ -141,7 +141,7 @@ fn plain_list(plan: Plan) -> Text {
 }
 
 test "the list says what someone who measured each shelf would find" (scatter: Scatter, seed: u64) {
-  for plan in [scatter.plan(), furnished(seed), directed(seed)] {
+  for plan in [scatter.plan(), plan_with_rows(seed), plan_with_starts_and_pins(seed)] {
     expect list_of(plan) == plain_list(plan)
   }
 }
@@ -155,7 +155,7 @@ test "the figures that are printed for a subject add up to its length" (
   scatter: Scatter,
   seed: u64,
 ) {
-  for plan in [scatter.plan(), furnished(seed), directed(seed)] {
+  for plan in [scatter.plan(), plan_with_rows(seed), plan_with_starts_and_pins(seed)] {
     list = list_of(plan)
     for subject in plan.subjects {
       shelved = all_between(" {subject.name} (", " cm)", list)

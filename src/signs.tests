@@ -1,6 +1,6 @@
 import ./example
 import ./fixtures { south, two_rows }
-import ./generators { Scatter, directed, furnished }
+import ./generators { Scatter, plan_with_rows, plan_with_starts_and_pins }
 import ./librarian { Librarian, after }
 import ./questions { beginning, case_number }
 import ./sketch { plan_of, sketch, walk }
@@ -123,7 +123,7 @@ test "a sign gives the cases and the rows that a browser of each subject finds" 
   scatter: Scatter,
   seed: u64,
 ) {
-  for plan in [scatter.plan(), furnished(seed), directed(seed)] {
+  for plan in [scatter.plan(), plan_with_rows(seed), plan_with_starts_and_pins(seed)] {
     layout = Layout.of(plan)
     for index, row in layout.rows {
       lines = sign(index, plan, layout)
@@ -156,7 +156,7 @@ test "the printout has every sign, and then the overflow" {
 }
 
 test "the printout has a sign for each row, and lists all that isn't on a case" (seed: u64) {
-  plan = furnished(seed)
+  plan = plan_with_rows(seed)
   layout = Layout.of(plan)
   stretches = layout.bays.flat_map(bay => bay.stretches)
   var shelved = 0, missing = 0, listed = ""

@@ -2,7 +2,7 @@
 import ./collection { Start }
 import ./fixtures { two_rows }
 import ./floor { Face }
-import ./generators { Scatter, directed, furnished }
+import ./generators { Scatter, plan_with_rows, plan_with_starts_and_pins }
 import ./layout { Layout }
 import ./plan { Plan }
 import ./questions { beginning, overflows }
@@ -133,7 +133,7 @@ test "the layout matches shelving one centimetre at a time, with starts and pins
   scatter: Scatter,
   seed: u64,
 ) {
-  for plan in [directed(seed), furnished(seed), scatter.plan()] {
+  for plan in [plan_with_starts_and_pins(seed), plan_with_rows(seed), scatter.plan()] {
     layout = Layout.of(plan)
     var actual = List<(Face, Int, Int, Int)>(), expected = List<(Face, Int, Int, Int)>()
     for bay in layout.bays {
@@ -158,7 +158,7 @@ test "the layout matches shelving one centimetre at a time, with starts and pins
 }
 
 test "what's unused before a pin is the empty shelf back to the pin before it" (seed: u64) {
-  plan = directed(seed)
+  plan = plan_with_starts_and_pins(seed)
   layout = Layout.of(plan)
   slots = plain_slots(plan, layout.bays.map(bay => bay.face))
   var previous = 0

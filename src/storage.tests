@@ -1,7 +1,7 @@
 import sim
 import system { FakeDisk }
 import tasks
-import ./generators { Scatter, directed }
+import ./generators { Scatter, plan_with_starts_and_pins }
 import ./layout { Layout }
 import ./signs
 
@@ -23,8 +23,8 @@ test "a plan reads back as it was saved" (scatter: Scatter) {
 
 test "starts and pins read back as they were saved" (seed: u64) {
   var storage = Storage.open("plan.json")
-  storage.save("plan.json", directed(seed))
-  expect on_disk() == directed(seed)
+  storage.save("plan.json", plan_with_starts_and_pins(seed))
+  expect on_disk() == plan_with_starts_and_pins(seed)
 }
 
 // It has every part of the format from before starts and pins, and nothing at its default.
