@@ -1,5 +1,5 @@
 import ./example
-import ./librarian { Librarian, after }
+import ./librarian { Librarian, after, down, right, up }
 
 test "a stroke of the path is undone in one go, and redone" {
   expect after("pll\rpjj\x7f\ru").app.plan == after("pll").app.plan
@@ -11,11 +11,14 @@ test "a new change leaves nothing to redo, and a key that changes nothing isn't 
   expect after("sslxuu").screen.contains("nothing to undo")
 }
 
-const keys: List<Text> = [
+const other_keys: List<Text> = [
   "h", "j", "k", "l", "s", "d", "r", "m", "e", "x", "p", "c", "n", "u", "U", "o", "a", "[", "]",
-  "1", "2", "3", "\r", "\t", " ", "\x7f", "\x1b", "\x15", "\x1b[A", "\x1b[B", "aNew\r7\r", "pllj\r",
-  "o\t\t\t\x152\t\x152\r", "2p\r", "2p\t\r1", "\x1b[C",
+  "1", "2", "3", "\r", "\t", " ", "\x7f", "\x1b", "\x15", "aNew\r7\r", "pllj\r",
+  "o\t\t\t\x152\t\x152\r", "2p\r", "2p\t\r1",
 ]
+
+const arrows: List<Text> = [up, down, right]
+const keys = other_keys + arrows
 
 type Columns = Int where 0 <= it <= 100
 type Lines = Int where 0 <= it <= 30

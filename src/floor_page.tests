@@ -1,4 +1,4 @@
-import ./librarian { Librarian, after }
+import ./librarian { Librarian, after, down, left, right, up }
 
 test "single and double-sided cases are placed at the cursor" {
   expect after("sld").tiles(0, 0, 2) == ["████░░░░", "░░░░░░░░"]
@@ -11,7 +11,7 @@ test "a case turns clockwise, and the next one faces the same way" {
 test "a case is removed" { expect after("sx").app.plan.floor.cases.is_empty() }
 
 test "the arrows move the cursor, which stops at the walls" {
-  expect after("\x1b[A\x1b[D\x1b[C\x1b[B\x1b[B").screen.contains("at 2,3")
+  expect after("{up}{left}{right}{down}{down}").screen.contains("at 2,3")
   expect after("l".repeat(20) + "j".repeat(20)).screen.contains("at 13,9")
 }
 

@@ -4,6 +4,13 @@ import ./app { App }
 import ./plan { Plan }
 import ./view
 
+// What a terminal sends for these keys.
+pub const up = "\x1b[A"
+pub const down = "\x1b[B"
+pub const right = "\x1b[C"
+pub const left = "\x1b[D"
+pub const end_key = "\x1b[F"
+
 // `highlighted` is the part of the screen that's in reverse video.
 pub data Librarian { app: App, session: ui.Session, screen: Text = "", highlighted: Text = "" }
 

@@ -7,8 +7,9 @@ import extra/tui
 import ./endings { Ending }
 import ./fixtures { two_rows }
 import ./generators { plan_with_starts_and_pins }
-import ./librarian { after }
+import ./librarian { after, down }
 import ./plan { Plan }
+import ./questions { list_of, signs_of }
 
 with Env = FakeEnv { vars: Map(), arguments: ["plan.json"] },
   Fs, Disk, FileInfo, FileControl = FakeDisk.new(),
@@ -407,7 +408,7 @@ test "a file that isn't a sound plan is left alone" {
 test "a pin outlasts a new name and the run, until its side of the case is taken away" {
   run_as_written()
   put_plan(two_rows([100, 100]))
-  Stdin.after(1s, "ljjd2\x1b[Bpk\res\rq")
+  Stdin.after(1s, "ljjd2{down}pk\res\rq")
   expect main() == 0 and saved_plan().subjects[1].name == "Bs"
   expect saved_plan().subjects[1].pin?.label() == "2,3 north"
 
@@ -417,14 +418,12 @@ test "a pin outlasts a new name and the run, until its side of the case is taken
   expect exit_code == 0 and saved_plan().subjects[1].pin is none
 }
 
-fn example_printout() -> Text { signs.printout(example.plan(), Layout.of(example.plan())) }
-
 test "p writes the signs to a file" {
   run_as_written()
   Env.arguments = ["--example", "plan.json"]
   Stdin.after(1s, "3p")
   Stdin.after(2s, "q")
-  expect main() == 0 and Fs.files["signs.txt"] == example_printout().bytes
+  expect main() == 0 and Fs.files["signs.txt"] == signs_of(example.plan())
   expect Stdout.out.contains("signs.txt.")
 }
 
@@ -493,16 +492,11 @@ test "the signs replace old signs but no plan, whether or not this one is saved 
   expect main() == 0 and saved_plan() == after("{before}ld").app.plan
   expect Stdout.out.contains("weren't written") != target.may_be_replaced
   if target.may_be_replaced {
-    app = after(before).app
-    expect Fs.files["out"] == signs.printout(app.plan, app.layout).bytes
+    expect Fs.files["out"] == signs_of(after(before).app.plan)
   } else if target is :another_plan | :link_to_another {
     expect Storage.open("out").plan == example.plan()
   }
 }
-
-fn list_of(plan: Plan) -> List<u8> { shelf_list.printout(plan, Layout.of(plan)).into_bytes() }
-
-fn signs_of(plan: Plan) -> List<u8> { signs.printout(plan, Layout.of(plan)).into_bytes() }
 
 // Names a plan in which A and B are 1 m each, and returns what its file holds.
 fn open_branch(name: Str = "branch.json") -> List<u8> {
@@ -567,7 +561,7 @@ test "if the shelf list can't be written the screen says why, and the plan is st
 test "on a full disk the last shelf list is left whole" {
   run_as_written()
   _ = open_branch()
-  Fs.files["branch.txt"] = list_of(example.plan())
+  Fs.files["branch.txt"] = list_of(example.plan()).into_bytes()
   Fs.free_bytes = 100
   Stdin.after(1s, "3s")
   Stdin.after(3s, "q")
@@ -745,13 +739,9 @@ test "a printout replaces just the files that are empty, or begin as its own kin
 ) {
   run_as_written()
   set_time_limit(120s)
-  earlier = if was_list {
-    list_of(plan_with_starts_and_pins(seed))
-  } else {
-    signs_of(plan_with_starts_and_pins(seed))
-  }
-
-  paragraphs = earlier.utf8_lossy().split_text("\n\n").map(text => Text(text))
+  other = plan_with_starts_and_pins(seed)
+  earlier = if was_list { list_of(other) } else { signs_of(other) }
+  paragraphs = earlier.split_text("\n\n").map(text => Text(text))
   var file = paragraphs[Int(paragraph) % paragraphs.size..].join("\n\n").into_bytes()
   for slip in slips { (slip else continue).apply(edit file) }
 
@@ -768,7 +758,7 @@ test "a printout replaces just the files that are empty, or begin as its own kin
 
     is_replaced = may_replace(file, is_list)
     expect_told(keys, if is_replaced { Text("in signs.txt.") } else { refused })
-    expect Fs.files[name] == if is_replaced { printed } else { file }
+    expect Fs.files[name] == if is_replaced { printed.into_bytes() } else { file }
   }
 }
 
@@ -885,7 +875,7 @@ test "--print needs a plan, but no terminal" {
   Env.arguments = ["--print", "plan.json"]
   expect main() == 1 and has_logged("no plan to print")
   Fs.files["plan.json"] = json.encode(example.plan()).into_bytes()
-  expect main() == 0 and Stdout.out == example_printout().bytes
+  expect main() == 0 and Stdout.out == signs_of(example.plan())
 }
 
 // A plan from before subjects had starts or pins, and what the program printed for it then.

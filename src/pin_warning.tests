@@ -3,14 +3,10 @@ import ./collection { Subject }
 import ./fixtures { south, two_rows }
 import ./floor { Case, Shelving }
 import ./generators { plan_for_children }
-import ./librarian { Librarian }
+import ./librarian { Librarian, down }
 import ./plan { Plan }
-import ./questions { is_pinned_in_vain }
+import ./questions { is_pinned_in_vain, list_of, signs_of }
 import ./settings { Height }
-import ./shelf_list
-import ./signs
-
-const down = "\x1b[B"
 
 // Kids is pinned to a case whose two shelves reach 110 and 210 cm.
 fn kids_pinned(height: Height) -> Plan {
@@ -22,10 +18,8 @@ fn kids_pinned(height: Height) -> Plan {
   plan
 }
 
-fn list_of(plan: Plan) -> Text { shelf_list.printout(plan, Layout.of(plan)) }
-
 fn both_end_with(plan: Plan, ending: Str) -> Bool {
-  list_of(plan).ends_with(ending) and signs.printout(plan, Layout.of(plan)).ends_with(ending)
+  list_of(plan).ends_with(ending) and signs_of(plan).ends_with(ending)
 }
 
 test "a pin on a face with no shelf low enough is marked and warned of, and no book moves" {

@@ -1,7 +1,9 @@
-// What tests ask about the way that a plan is laid out.
+// What tests ask about a plan: how it's laid out, and what's printed for it.
 import ./floor { Face }
 import ./layout { Layout }
 import ./plan { Plan }
+import ./shelf_list
+import ./signs
 
 // Says where a subject's first book is. Shelves are counted from the top.
 pub fn beginning(plan: Plan, subject: Size) -> Text {
@@ -31,3 +33,7 @@ pub fn case_number(face: Face, plan: Plan) -> Int {
 pub fn overflows(plan: Plan) -> List<Int> {
   Layout.of(plan).placements.map(placement => Int(placement.overflow))
 }
+
+pub fn list_of(plan: Plan) -> Text { shelf_list.printout(plan, Layout.of(plan)) }
+
+pub fn signs_of(plan: Plan) -> Text { signs.printout(plan, Layout.of(plan)) }

@@ -2,10 +2,8 @@ import ./collection { Subject }
 import ./example
 import ./fixtures { south, two_rows }
 import ./generators { Scatter, plan_with_rows, plan_with_starts_and_pins }
-import ./questions { case_number }
+import ./questions { case_number, list_of, signs_of }
 import ./sketch { plan_of, sketch, walk }
-
-fn list_of(plan: Plan) -> Text { printout(plan, Layout.of(plan)) }
 
 fn headings_in(list: Str) -> List<Text> {
   list.lines().filter(line => line.starts_with("Row ")).map(line => Text(line))
@@ -136,7 +134,7 @@ fn plain_list(plan: Plan) -> Text {
     text.add("\n")
   }
 
-  ending = signs.printout(plan, layout).cut_text("Shelved:").1 else panic("it has no totals")
+  ending = signs_of(plan).cut_text("Shelved:").1 else panic("it has no totals")
   "{text}Shelved:{ending}"
 }
 

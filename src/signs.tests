@@ -1,8 +1,8 @@
 import ./example
 import ./fixtures { south, two_rows }
 import ./generators { Scatter, plan_with_rows, plan_with_starts_and_pins }
-import ./librarian { Librarian, after }
-import ./questions { beginning, case_number }
+import ./librarian { Librarian, after, end_key }
+import ./questions { beginning, case_number, signs_of }
 import ./sketch { plan_of, sketch, walk }
 
 fn sign_of(index: Size, plan: Plan) -> List<Text> { sign(index, plan, Layout.of(plan)) }
@@ -144,13 +144,13 @@ test "the signs page scrolls to the last row" {
   var librarian = Librarian.new(example.plan())
   librarian.press("3")
   expect librarian.screen.contains("ROW 1") and not librarian.screen.contains("ROW 7")
-  librarian.press("\x1b[F")
+  librarian.press(end_key)
   expect librarian.screen.contains("ROW 7")
   expect after("3").screen.contains("There are no rows yet.")
 }
 
 test "the printout has every sign, and then the overflow" {
-  text = printout(example.plan(), Layout.of(example.plan()))
+  text = signs_of(example.plan())
   expect text.count("ROW ") == 7
   expect text.ends_with("┘\n\nShelved: 168.48 m\nOverflow: 1.22 m\n  Junior facts: 1.22 m\n")
 }
@@ -178,11 +178,10 @@ test "the printout has a sign for each row, and lists all that isn't on a case" 
 test "the printout ends with a line for each ignored pin, in the subjects' order" {
   var plan = two_rows([100, 100, 1000])
   for at, column in [5, 7, 2] { plan.subjects[at].pin = south(column) }
-  expect printout(plan, Layout.of(plan))
-    .ends_with("  C: 6.68 m\nPin ignored: C, at 2,1 south, is out of order\n")
+  expect signs_of(plan).ends_with("  C: 6.68 m\nPin ignored: C, at 2,1 south, is out of order\n")
 
   plan.floor.shorten_path(6)
-  expect printout(plan, Layout.of(plan)).lines().last_items(3) == [
+  expect signs_of(plan).lines().last_items(3) == [
     "  C: 3.36 m",
     "Pin ignored: B, at 7,1 south, is off the path",
     "Pin ignored: C, at 2,1 south, is out of order",

@@ -2,14 +2,9 @@ import ./collection { Start }
 import ./fixtures { south, two_rows }
 import ./floor { Case, Face, Floor }
 import ./grid { Room, Square }
-import ./librarian { Librarian, after }
+import ./librarian { Librarian, after, down, left, right, up }
 import ./questions { beginning }
 import ./sketch { plan_of }
-
-const up = "\x1b[A"
-const down = "\x1b[B"
-const right = "\x1b[C"
-const left = "\x1b[D"
 
 fn listed(librarian: Librarian) -> Text {
   librarian.app.plan.subjects.map(subject => "{subject.name}={subject.length}").join(" ")
