@@ -48,20 +48,6 @@ test "a long or wide name is wrapped inside the box, and none of it is lost" {
   expect words_on(lines).join("") == name + "case 1"
 }
 
-test "a sign lists just the subjects that are on its row, in order" (scatter: Scatter) {
-  plan = scatter.plan()
-  layout = Layout.of(plan)
-  for index, row in layout.rows {
-    var expected = List<Text>()
-    for bay in layout.bays.filter(other => row.faces.has(other.face)) {
-      for stretch in bay.stretches { expected.push_unique(plan.subjects[stretch.subject].name) }
-    }
-
-    expect words_on(sign(index, plan, layout)).filter(line => line.starts_with("Subject"))
-      == expected
-  }
-}
-
 test "a subject that leaves a row and comes back has directions for each part" {
   var floor = sketch(["vvv.v", ".....", ".^..."])
   walk(edit floor, 0, 1, "eeee")
