@@ -1,13 +1,15 @@
-// These tests run the real main on a fake terminal. Time is simulated, so waiting takes no time.
 import sockets { FakeSignals }
 import system { FakeDisk, FakeEnv, FakeLog, FakeStdin, FakeStdout }
 import tasks
 import unix { FakeTerminal, Metadata }
-import extra/tui
 import ./endings { Ending }
 import ./fixtures { two_rows }
 import ./generators { plan_with_starts_and_pins }
 import ./librarian { after, down }
+import ./machine {
+  expect_told, has_logged, has_printed_a_plan, main_with, open_branch, plan_in, put_plan, shows,
+  shows_not_saved, spare_files,
+}
 import ./plan { Plan }
 import ./questions { list_of, signs_of }
 
@@ -18,10 +20,6 @@ with Env = FakeEnv { vars: Map(), arguments: ["plan.json"] },
   Stdin = FakeStdin { input: [], stays_open: true },
   Stdout, Console = FakeStdout.new(),
   Terminal = FakeTerminal.new()
-
-fn saved_plan() -> Plan { Storage.open("plan.json").plan }
-
-fn has_logged(text: Str) -> Bool { Log.lines.any(line => line.contains(text)) }
 
 test "q quits, and the terminal is put back" {
   // If the q were lost, the program would rightly keep running.
@@ -35,7 +33,7 @@ test "q quits, and the terminal is put back" {
 test "Ctrl-C isn't a success, but the plan is saved" {
   run_as_written()
   Stdin.after(1s, "s\x03")
-  expect main() == 130 and saved_plan().floor.cases.size == 1
+  expect main() == 130 and plan_in("plan.json").floor.cases.size == 1
 }
 
 test "after SIGTERM the terminal is put back, and the next run carries on" {
@@ -46,7 +44,7 @@ test "after SIGTERM the terminal is put back, and the next run carries on" {
   expect Terminal.mode is :normal and Signals.exit_signal == :term
 
   Stdin.after(1s, "ldq")
-  expect main() == 0 and saved_plan().floor.cases.size == 2
+  expect main() == 0 and plan_in("plan.json").floor.cases.size == 2
 }
 
 test "it says so if there's no terminal" {
@@ -64,8 +62,8 @@ test "the example starts a new plan, but never replaces one" {
   run_as_written()
   Env.arguments = ["--example", "plan.json"]
   Stdin.after(1s, "lxq")
-  expect main() == 0 and saved_plan().subjects == example.plan().subjects
-  expect main() == 1 and has_logged("already has a plan") and saved_plan() != example.plan()
+  expect main() == 0 and plan_in("plan.json").subjects == example.plan().subjects
+  expect main() == 1 and has_logged("already has a plan") and plan_in("plan.json") != example.plan()
 }
 
 test "a plan that can't be saved is reported at once, and printed at the end" {
@@ -77,33 +75,12 @@ test "a plan that can't be saved is reported at once, and printed at the end" {
   expect Stdout.out.contains(`"is_double_sided":false`)
 }
 
-// Runs the program, and returns its exit code. `act` happens while it's running.
-fn main_with(delay: Duration, act: concurrent fn()) -> u8 {
-  (exit_code, _) = tasks.all(
-    () => main(),
-    () => {
-      _ = tasks.sleep(delay)
-      act()
-    },
-  )
-
-  exit_code
-}
-
 test "a change is saved in about half a second, even while the keys keep coming" {
   run_as_written()
   for at in 0..10 { Stdin.after(1s + 100ms * at, "sl") }
   Stdin.after(3s, "q")
   expect main_with(1600ms, () => { expect Fs.files.has("plan.json") }) == 0
 }
-
-fn shows(text: Str) -> Bool {
-  var screen = tui.Pane.new(80, 24, 0)
-  _ = screen.push(Stdout.out)
-  screen.frame(0).text().contains(text)
-}
-
-fn shows_not_saved() -> Bool { shows("Not saved") }
 
 test "a save that failed is tried again without being asked" {
   run_as_written()
@@ -117,7 +94,7 @@ test "a save that failed is tried again without being asked" {
     expect Fs.files.has("plan.json") and not shows_not_saved()
   })
 
-  expect exit_code == 0 and saved_plan().floor.cases.size == 1
+  expect exit_code == 0 and plan_in("plan.json").floor.cases.size == 1
 }
 
 test "a file that something else has changed is kept, and so is this run's plan" {
@@ -125,12 +102,10 @@ test "a file that something else has changed is kept, and so is this run's plan"
   Stdin.after(1s, "s")
   Stdin.after(3s, "ld")
   Stdin.after(5s, "q")
-  exit_code = main_with(2s, () => {
-    Fs.files["plan.json"] = json.encode(example.plan()).into_bytes()
-  })
-
+  exit_code = main_with(2s, () => put_plan(example.plan()))
   expect exit_code == 1 and has_logged("something else has changed the file")
-  expect saved_plan() == example.plan() and plan_in("plan.json.unsaved-1") == after("sld").app.plan
+  expect plan_in("plan.json") == example.plan()
+    and plan_in("plan.json.unsaved-1") == after("sld").app.plan
 }
 
 test "a file that's replaced after the last change is reported, even if a later one is undone" {
@@ -142,21 +117,11 @@ test "a file that's replaced after the last change is reported, even if a later 
   }
 
   Stdin.after(5s, "q")
-  exit_code = main_with(2s, () => {
-    Fs.files["plan.json"] = json.encode(example.plan()).into_bytes()
-  })
-
+  exit_code = main_with(2s, () => put_plan(example.plan()))
   expect exit_code == 1 and has_logged("something else has changed the file")
-  expect saved_plan() == example.plan() and plan_in("plan.json.unsaved-1") == after("s").app.plan
+  expect plan_in("plan.json") == example.plan()
+    and plan_in("plan.json.unsaved-1") == after("s").app.plan
 }
-
-fn spare_files() -> List<Text> { Fs.files.keys().filter(name => name != "plan.json").sorted() }
-
-fn plan_in(name: Str) -> Plan { Storage.open("./{name}").plan }
-
-fn has_printed_a_plan() -> Bool { Stdout.out.contains(`"is_double_sided"`) }
-
-fn put_plan(plan: Plan) { Fs.files["plan.json"] = json.encode(plan).into_bytes() }
 
 test "work that can't be saved goes beside its file, at q and when the terminal is closed" {
   run_as_written()
@@ -165,14 +130,16 @@ test "work that can't be saved goes beside its file, at q and when the terminal 
   Stdin.after(3s, "q")
   expect main_with(1s, () => put_plan(example.plan())) == 1
   expect has_logged("plan.json.unsaved-1") and not has_printed_a_plan()
-  expect plan_in("plan.json.unsaved-1") == after("s").app.plan and saved_plan() == example.plan()
+  expect plan_in("plan.json.unsaved-1") == after("s").app.plan
+    and plan_in("plan.json") == example.plan()
 
   put_plan(Plan.new())
   Stdin.after(2s, "d")
   Signals.after(3s, :hup)
   _ = main_with(1s, () => put_plan(example.plan()))
   expect Signals.exit_signal == :hup and has_logged("plan.json.unsaved-2")
-  expect plan_in("plan.json.unsaved-2") == after("d").app.plan and saved_plan() == example.plan()
+  expect plan_in("plan.json.unsaved-2") == after("d").app.plan
+    and plan_in("plan.json") == example.plan()
   expect plan_in("plan.json.unsaved-1") == after("s").app.plan
 }
 
@@ -209,7 +176,7 @@ test "a file that's removed after the last change is written again" {
   Stdin.after(1s, "s")
   Stdin.after(3s, "q")
   expect main_with(2s, () => _ = Fs.files.swap_remove("plan.json")) == 0
-  expect saved_plan().floor.cases.size == 1
+  expect plan_in("plan.json").floor.cases.size == 1
 }
 
 test "the plan as it was opened is kept, by a run that changes it and no other" {
@@ -227,7 +194,9 @@ test "the plan as it was opened is kept, by a run that changes it and no other" 
   Stdin.after(1s, "jlc")
   Stdin.after(3s, "s")
   Stdin.after(5s, "q")
-  expect main() == 0 and has_logged("plan.json.before-1") and saved_plan().floor.path.is_empty()
+  expect main() == 0
+    and has_logged("plan.json.before-1")
+    and plan_in("plan.json").floor.path.is_empty()
   expect spare_files() == ["plan.json.before-1"] and Fs.files["plan.json.before-1"] == opened
 
   Env.arguments = ["--print", "plan.json.before-1"]
@@ -279,7 +248,7 @@ test "the file is left alone until its copy can be written" {
     expect not shows_not_saved()
   })
 
-  expect exit_code == 0 and saved_plan().floor.path.is_empty()
+  expect exit_code == 0 and plan_in("plan.json").floor.path.is_empty()
   expect spare_files() == ["plan.json.before-1"] and Fs.files["plan.json.before-1"] == opened
 }
 
@@ -316,7 +285,7 @@ fn play(events: [Event]) {
     was_warned = shows_not_saved()
     match event {
       :place_case | :undo => {}
-      :replace_file => Fs.files["plan.json"] = json.encode(example.plan()).into_bytes()
+      :replace_file => put_plan(example.plan())
       :remove_file => _ = Fs.files.swap_remove("plan.json")
       :fill_disk => Fs.free_bytes = 0
       :free_disk => Fs.free_bytes = 1_000_000
@@ -324,9 +293,9 @@ fn play(events: [Event]) {
 
     _ = tasks.sleep(1s)
     so_far = events[..at + 1]
-    if was_warned and not shows_not_saved() { expect saved_plan() == plan_after(so_far) }
+    if was_warned and not shows_not_saved() { expect plan_in("plan.json") == plan_after(so_far) }
     if shows_not_saved() { expect is_replaced_after(so_far) or Fs.free_bytes == 0 }
-    if is_replaced_after(so_far) { expect saved_plan() == example.plan() }
+    if is_replaced_after(so_far) { expect plan_in("plan.json") == example.plan() }
   }
 }
 
@@ -355,7 +324,7 @@ test "whatever happens, the plans that were opened and made are in files, or the
 
   exit_code = main_with(1s, () => play(events))
   expect Signals.exit_signal == ending.signal
-  if is_replaced_after(events) { expect saved_plan() == example.plan() }
+  if is_replaced_after(events) { expect plan_in("plan.json") == example.plan() }
   has_copy = Fs.files.has("plan.json.before-1")
   expect has_logged("as it was opened") == has_copy
   if has_copy {
@@ -368,7 +337,7 @@ test "whatever happens, the plans that were opened and made are in files, or the
   if exit_code != 1 {
     expect exit_code == if ending is :quit { 0 } else { 130 }
     expect others == [] and not has_printed_a_plan()
-    if events.has(:place_case) { expect saved_plan() == plan_after(events) }
+    if events.has(:place_case) { expect plan_in("plan.json") == plan_after(events) }
   } else if Fs.free_bytes == 0 {
     expect events.has(:place_case) and others == []
     expect Stdout.out.contains(json.encode(plan_after(events)))
@@ -409,22 +378,18 @@ test "a pin outlasts a new name and the run, until its side of the case is taken
   run_as_written()
   put_plan(two_rows([100, 100]))
   Stdin.after(1s, "ljjd2{down}pk\res\rq")
-  expect main() == 0 and saved_plan().subjects[1].name == "Bs"
-  expect saved_plan().subjects[1].pin?.label() == "2,3 north"
+  expect main() == 0 and plan_in("plan.json").subjects[1].name == "Bs"
+  expect plan_in("plan.json").subjects[1].pin?.label() == "2,3 north"
 
-  Stdin.after(1s, "ljjs")
-  Stdin.after(3s, "q")
-  exit_code = main_with(2s, () => { expect shows("Pin cleared: Bs, at 2,3 north") })
-  expect exit_code == 0 and saved_plan().subjects[1].pin is none
+  expect_told("ljjs", "Pin cleared: Bs, at 2,3 north")
+  expect plan_in("plan.json").subjects[1].pin is none
 }
 
 test "p writes the signs to a file" {
   run_as_written()
   Env.arguments = ["--example", "plan.json"]
-  Stdin.after(1s, "3p")
-  Stdin.after(2s, "q")
-  expect main() == 0 and Fs.files["signs.txt"] == signs_of(example.plan())
-  expect Stdout.out.contains("signs.txt.")
+  expect_told("3p", "The signs are in signs.txt.")
+  expect Fs.files["signs.txt"] == signs_of(example.plan())
 }
 
 test "the signs never replace the plan" {
@@ -432,17 +397,15 @@ test "the signs never replace the plan" {
   Env.arguments = ["--example", "plan.json", "--signs", "./plan.json"]
   Stdin.after(each(1ms, 1s), "3p")
   Stdin.after(2s, "q")
-  expect main() == 0 and saved_plan() == example.plan() and Stdout.out.contains("own file")
+  expect main() == 0 and plan_in("plan.json") == example.plan() and Stdout.out.contains("own file")
 }
 
 test "--signs given a plan, as if it were --print, doesn't destroy it" {
   run_as_written()
-  Fs.files["branch.json"] = json.encode(example.plan()).into_bytes()
+  put_plan(example.plan(), "branch.json")
   Env.arguments = ["--signs", "branch.json"]
-  Stdin.after(1s, "3p")
-  Stdin.after(2s, "q")
-  expect main() == 0 and Fs.files["branch.json"] == json.encode(example.plan()).bytes
-  expect Stdout.out.contains("weren't written")
+  expect_told("3p", "weren't written")
+  expect Fs.files["branch.json"] == json.encode(example.plan()).bytes
 }
 
 test "the signs don't take the place of a plan that has no file yet" {
@@ -450,7 +413,7 @@ test "the signs don't take the place of a plan that has no file yet" {
   Env.arguments = ["signs.txt"]
   Stdin.after(1s, "3p")
   Stdin.after(2s, "1sq")
-  expect main() == 0 and Storage.open("signs.txt").plan.floor.cases.size == 1
+  expect main() == 0 and plan_in("signs.txt").floor.cases.size == 1
 }
 
 // What the name of the signs' file, or of the shelf list's, leads to.
@@ -466,14 +429,13 @@ table Target      | may_be_replaced: Bool {
 }
 
 fn set_up(target: Target, name: Setting, old_printout: [u8]) {
-  other = json.encode(example.plan()).into_bytes()
   match target {
     :nothing | :own_name => {}
     :old_printout => Fs.files[name] = copy old_printout
     :other_json => Fs.files[name] = copy `{"floor":2}`.bytes
-    :another_plan => Fs.files[name] = other
+    :another_plan => put_plan(example.plan(), name)
     :link_to_another => {
-      Fs.files["other.json"] = other
+      put_plan(example.plan(), "other.json")
       file_details.make_symlink("other.json", "{name}")
     }
     :link_to_own => file_details.make_symlink("plan.json", "{name}")
@@ -489,20 +451,13 @@ test "the signs replace old signs but no plan, whether or not this one is saved 
   before = each("", "s")
   Stdin.after(1s, "{before}3p")
   Stdin.after(2s, "1ldq")
-  expect main() == 0 and saved_plan() == after("{before}ld").app.plan
+  expect main() == 0 and plan_in("plan.json") == after("{before}ld").app.plan
   expect Stdout.out.contains("weren't written") != target.may_be_replaced
   if target.may_be_replaced {
     expect Fs.files["out"] == signs_of(after(before).app.plan)
   } else if target is :another_plan | :link_to_another {
-    expect Storage.open("out").plan == example.plan()
+    expect plan_in("out") == example.plan()
   }
-}
-
-// Names a plan in which A and B are 1 m each, and returns what its file holds.
-fn open_branch(name: Str = "branch.json") -> List<u8> {
-  Env.arguments = [name]
-  Fs.files[name] = json.encode(two_rows([100, 100])).into_bytes()
-  copy Fs.files[name]
 }
 
 test "s writes the shelf list, which isn't a change to the plan or a step of undo" {
@@ -563,9 +518,7 @@ test "on a full disk the last shelf list is left whole" {
   _ = open_branch()
   Fs.files["branch.txt"] = list_of(example.plan()).into_bytes()
   Fs.free_bytes = 100
-  Stdin.after(1s, "3s")
-  Stdin.after(3s, "q")
-  expect main_with(2s, () => { expect shows("The shelf list wasn't written") }) == 0
+  expect_told("3s", "The shelf list wasn't written")
   expect Fs.files["branch.txt"] == list_of(example.plan())
 }
 
@@ -579,9 +532,7 @@ test "the shelf list is beside the plan, with .txt in place of the name's last d
     ("plans/.branch", "plans/.txt"),
   )
   _ = open_branch(name)
-  Stdin.after(1s, "3s")
-  Stdin.after(3s, "q")
-  expect main_with(2s, () => { expect shows("The shelf list is in {list}.") }) == 0
+  expect_told("3s", "The shelf list is in {list}.")
   expect Fs.files.get(list) == list_of(two_rows([100, 100])) and Fs.files.size == 2
 }
 
@@ -596,9 +547,7 @@ test "if no plan is named, the shelf list is floor-plan.txt" {
 test "a path that doesn't end in a name has no shelf list" {
   run_as_written()
   Env.arguments = [each("nowhere/..", "nowhere/.")]
-  Stdin.after(1s, "3s")
-  Stdin.after(3s, "q")
-  expect main_with(2s, () => { expect shows("The shelf list wasn't written") }) == 0
+  expect_told("3s", "The shelf list wasn't written")
   expect Fs.files.is_empty()
 }
 
@@ -611,20 +560,13 @@ test "the shelf list replaces an old list but no plan, whether or not this one i
   before = each("", "s")
   Stdin.after(1s, "{before}3s")
   Stdin.after(2s, "1ldq")
-  expect main() == 0 and Storage.open(path).plan == after("{before}ld").app.plan
+  expect main() == 0 and plan_in(path) == after("{before}ld").app.plan
   expect Stdout.out.contains("wasn't written") != target.may_be_replaced
   if target.may_be_replaced {
     expect Fs.files["plan.txt"] == list_of(after(before).app.plan)
   } else if target is :another_plan | :link_to_another {
-    expect Storage.open("plan.txt").plan == example.plan()
+    expect plan_in("plan.txt") == example.plan()
   }
-}
-
-// Runs the program with these keys, and expects the screen to say this after them.
-fn expect_told(keys: Str, notice: Str) {
-  Stdin.after(1s, keys)
-  Stdin.after(3s, "q")
-  expect main_with(2s, () => { expect shows(notice) }) == 0
 }
 
 fn list_refused(name: Str) -> Text {
@@ -798,7 +740,7 @@ test "a plan whose file is removed is written again, as private as it was" {
   Stdin.after(2s, "s")
   Stdin.after(4s, "ldq")
   expect main_with(each(1s, 3s), () => io.remove(name)) == 0
-  expect Storage.open(name).plan == after("sld").app.plan and mode_of("plan.json") == again
+  expect plan_in(name) == after("sld").app.plan and mode_of("plan.json") == again
 }
 
 test "a read-only plan whose file is removed can be saved from then on" {
@@ -808,7 +750,7 @@ test "a read-only plan whose file is removed can be saved from then on" {
   Stdin.after(1s, "s")
   Stdin.after(4s, "ldq")
   expect main_with(2s, () => io.remove("plan.json")) == 0
-  expect saved_plan() == after("sld").app.plan and mode_of("plan.json") == 0o600
+  expect plan_in("plan.json") == after("sld").app.plan and mode_of("plan.json") == 0o600
 }
 
 type Rights = Int where 0 <= it <= 7
@@ -874,7 +816,7 @@ test "--print needs a plan, but no terminal" {
   Terminal.attached = false
   Env.arguments = ["--print", "plan.json"]
   expect main() == 1 and has_logged("no plan to print")
-  Fs.files["plan.json"] = json.encode(example.plan()).into_bytes()
+  put_plan(example.plan())
   expect main() == 0 and Stdout.out == signs_of(example.plan())
 }
 
@@ -925,7 +867,8 @@ const older_printout = """
 test "an older plan has no starts or pins, prints as it did, and is left as it was" {
   run_as_written()
   Fs.files["plan.json"] = copy older_plan.bytes
-  expect saved_plan().subjects.all(subject => subject.start is :straight_on and subject.pin is none)
+  expect plan_in("plan.json").subjects
+    .all(subject => subject.start is :straight_on and subject.pin is none)
   Env.arguments = ["--print", "plan.json"]
   expect main() == 0 and Stdout.out == older_printout.bytes
 
