@@ -37,7 +37,7 @@ Options is cli.Cli { file as "FILE" }
 claim never uses files except [files.read, io.update, write_printout, Spare.write, Access.save_new]
 
 // How long the program has to finish after a signal such as SIGTERM.
-const time_to_stop = 5s
+pub const time_to_stop = 5s
 const save_interval = 500ms
 
 type Failure { message: LogLine }
