@@ -1,3 +1,5 @@
+// How a run starts and ends. The other tests of a whole run are in saving.tests, spare_files.tests,
+// permissions.tests, printing.tests, replacing.tests and endings.tests.
 import sockets { FakeSignals }
 import system { FakeDisk, FakeEnv, FakeLog, FakeStdin, FakeStdout }
 import unix { FakeTerminal }
@@ -15,36 +17,7 @@ with Env = FakeEnv { vars: Map(), arguments: ["plan.json"] },
   Stdout, Console = FakeStdout.new(),
   Terminal = FakeTerminal.new()
 
-test "q quits, and the terminal is put back" {
-  // If the q were lost, the program would rightly keep running.
-  run_as_written()
-  Stdin.after(1s, "s")
-  Stdin.after(2s, "q")
-  expect main() == 0 and Terminal.mode is :normal
-  expect Stdout.out.contains("████")
-}
-
-test "Ctrl-C isn't a success, but the plan is saved" {
-  run_as_written()
-  Stdin.after(1s, "s\x03")
-  expect main() == 130 and plan_in("plan.json").floor.cases.size == 1
-}
-
-test "after SIGTERM the terminal is put back, and the next run carries on" {
-  run_as_written()  // If the signal were lost, the program would rightly keep running.
-  Stdin.after(900ms, "s")
-  Signals.after(1s, :term)
-  _ = main()
-  expect Terminal.mode is :normal and Signals.exit_signal == :term
-
-  Stdin.after(1s, "ldq")
-  expect main() == 0 and plan_in("plan.json").floor.cases.size == 2
-}
-
-test "it says so if there's no terminal" {
-  Terminal.attached = false
-  expect main() == 1 and has_logged("can't use the terminal")
-}
+// ## Options
 
 test "the example starts a new plan, but never replaces one" {
   run_as_written()
@@ -53,6 +26,17 @@ test "the example starts a new plan, but never replaces one" {
   expect main() == 0 and plan_in("plan.json").subjects == example.plan().subjects
   expect main() == 1 and has_logged("already has a plan") and plan_in("plan.json") != example.plan()
 }
+
+test "--print needs a plan, but no terminal" {
+  run_as_written()
+  Terminal.attached = false
+  Env.arguments = ["--print", "plan.json"]
+  expect main() == 1 and has_logged("no plan to print")
+  put_plan(example.plan())
+  expect main() == 0 and Stdout.out == signs_of(example.plan())
+}
+
+// ## Opening a plan
 
 test "a file that isn't a sound plan is left alone" {
   run_as_written()
@@ -91,15 +75,6 @@ test "a pin outlasts a new name and the run, until its side of the case is taken
   expect plan_in("plan.json").subjects[1].pin is none
 }
 
-test "--print needs a plan, but no terminal" {
-  run_as_written()
-  Terminal.attached = false
-  Env.arguments = ["--print", "plan.json"]
-  expect main() == 1 and has_logged("no plan to print")
-  put_plan(example.plan())
-  expect main() == 0 and Stdout.out == signs_of(example.plan())
-}
-
 test "an older plan has no starts or pins, prints as it did, and is left as it was" {
   run_as_written()
   Fs.files["plan.json"] = copy older_plan.bytes
@@ -112,4 +87,37 @@ test "an older plan has no starts or pins, prints as it did, and is left as it w
   Stdin.after(1s, "2e\r")
   Stdin.after(3s, "q")
   expect main() == 0 and Fs.files["plan.json"] == older_plan.bytes and spare_files() == []
+}
+
+// ## The terminal
+
+test "it says so if there's no terminal" {
+  Terminal.attached = false
+  expect main() == 1 and has_logged("can't use the terminal")
+}
+
+test "q quits, and the terminal is put back" {
+  // If the q were lost, the program would rightly keep running.
+  run_as_written()
+  Stdin.after(1s, "s")
+  Stdin.after(2s, "q")
+  expect main() == 0 and Terminal.mode is :normal
+  expect Stdout.out.contains("████")
+}
+
+test "Ctrl-C isn't a success, but the plan is saved" {
+  run_as_written()
+  Stdin.after(1s, "s\x03")
+  expect main() == 130 and plan_in("plan.json").floor.cases.size == 1
+}
+
+test "after SIGTERM the terminal is put back, and the next run carries on" {
+  run_as_written()  // If the signal were lost, the program would rightly keep running.
+  Stdin.after(900ms, "s")
+  Signals.after(1s, :term)
+  _ = main()
+  expect Terminal.mode is :normal and Signals.exit_signal == :term
+
+  Stdin.after(1s, "ldq")
+  expect main() == 0 and plan_in("plan.json").floor.cases.size == 2
 }
