@@ -1,3 +1,5 @@
+import ./collection { Subject }
+import ./fixtures { two_rows }
 import ./floor { Case, Floor }
 import ./generators { plan_with_rows }
 import ./grid { Direction, Room, Square }
@@ -96,4 +98,20 @@ test "whichever faces are shown, each label is whole, and in full if they all fi
   shelves = words_on_line(librarian, 2)
   all_fit = List.filled_by(faces.size, at => full[at].size <= shelves[at].size).all(fits => fits)
   expect label_line(librarian) == (if all_fit { full } else { short }).join(" ")
+}
+
+test "the letters start again after Z, from the front and on the map" {
+  var plan = two_rows([])
+  plan.subjects = List.filled_by(53, at => Subject {
+    name: "Subject {at}",
+    length: if at < 51 { 0 } else { 216 },
+  })
+
+  librarian = Librarian.new(plan)
+  for shelf in 0..6 {
+    letter = if shelf < 3 { "Z" } else { "a" }
+    expect words_on_line(librarian, 2 + shelf) == [letter.repeat(19) + "_____"]
+  }
+
+  expect librarian.tiles(0, 0)[1] == "1Zaa"
 }

@@ -40,11 +40,13 @@ pub fn spare_files() -> List<Text> { Fs.files.keys().filter(name => name != "pla
 
 // ## What the librarian is told
 
-pub fn shows(text: Str) -> Bool {
-  var screen = tui.Pane.new(80, 24, 0)
-  _ = screen.push(Stdout.out)
-  screen.frame(0).text().contains(text)
+fn screen() -> Text {
+  var pane = tui.Pane.new(80, 24, 0)
+  _ = pane.push(Stdout.out)
+  pane.frame(0).text()
 }
+
+pub fn shows(text: Str) -> Bool { screen().contains(text) }
 
 pub fn shows_not_saved() -> Bool { shows("Not saved") }
 
@@ -67,10 +69,10 @@ pub fn main_with(delay: Duration, act: concurrent fn()) -> u8 {
   exit_code
 }
 
-// Runs the program with these keys, and expects the screen to say this after them. It then quits,
-// which has to succeed.
+// Runs the program with these keys, and expects this to be a whole line of the screen after them.
+// It then quits, which has to succeed.
 pub fn expect_told(keys: Str, notice: Str) {
   Stdin.after(1s, keys)
   Stdin.after(3s, "q")
-  expect main_with(2s, () => { expect shows(notice) }) == 0
+  expect main_with(2s, () => { expect screen().lines().has(notice) }) == 0
 }

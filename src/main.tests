@@ -2,10 +2,13 @@
 // permissions.tests, printing.tests, replacing.tests and endings.tests.
 import sockets { FakeSignals }
 import system { FakeDisk, FakeEnv, FakeLog, FakeStdin, FakeStdout }
+import tasks
 import unix { FakeTerminal }
-import ./fixtures { two_rows, south }
+import ./fixtures { two_rows }
 import ./librarian { down }
-import ./machine { expect_told, has_logged, plan_in, put_plan, spare_files }
+import ./machine {
+  expect_told, has_logged, main_with, open_branch, plan_in, put_plan, shows, spare_files,
+}
 import ./older_plan { older_plan, older_printout }
 import ./questions { signs_of }
 
@@ -36,6 +39,15 @@ test "--print needs a plan, but no terminal" {
   expect main() == 0 and Stdout.out == signs_of(example.plan())
 }
 
+test "--print can't be given with --signs" {
+  run_as_written()
+  opened = open_branch()
+  Env.arguments = ["--print", "branch.json", "--signs", "out.txt"]
+  expect main() == 2 and has_logged("--print writes to standard output, so leave out --signs")
+  expect Stdout.out == [] and Fs.files.keys() == ["branch.json"]
+  expect Fs.files["branch.json"] == opened
+}
+
 // ## Opening a plan
 
 test "a file that isn't a sound plan is left alone" {
@@ -62,6 +74,30 @@ test "a file that isn't a sound plan is left alone" {
   )
   Fs.files["plan.json"] = copy text.bytes
   expect main() == 1 and has_logged("can't read the plan") and Fs.files["plan.json"] == text
+}
+
+test "each page has its hint, and keys that only look or are refused leave the file alone" {
+  run_as_written()
+  opened = open_branch()
+  steps = [
+    ("2", "The shelves on the path hold 25.92 m, besides their room to grow."),
+    ("3", "2 signs. The arrows scroll."),
+    ("1m", "Carry the case from 1,1 with the arrows."),
+    ("\x1b", "m, at 1,1"),
+    ("jjm", "Put the cursor on a case, to move it."),
+    ("c", "Put the cursor on the path, to erase it from there to its end."),
+  ]
+  for at, (keys, _) in steps { Stdin.after(1s + 1s * at, keys) }
+  Stdin.after(1s + 1s * steps.size, "q")
+  exit_code = main_with(
+    500ms,
+    () => for (_, notice) in steps {
+      _ = tasks.sleep(1s)
+      expect shows(notice)
+    },
+  )
+
+  expect exit_code == 0 and Fs.files.keys() == ["branch.json"] and Fs.files["branch.json"] == opened
 }
 
 test "a pin outlasts a new name and the run, until its side of the case is taken away" {

@@ -1,4 +1,4 @@
-// What the librarian is told of a pin whose face is too high for its books.
+// What the librarian is told of a pin whose face is too high for its books, alone or among others.
 import ./collection { Subject }
 import ./fixtures { south, two_rows }
 import ./floor { Case, Shelving }
@@ -65,6 +65,45 @@ test "an ignored pin on the same face wins on the map, and both are warned of" {
     plan,
     "\nPin too high: Kids, at 2,1 south\nPin ignored: C, at 2,1 south, is out of order\n",
   )
+}
+
+test "every kind of pin in one plan has its own mark, hint and printed line" {
+  var plan = kids_pinned(100)
+  plan.floor.shorten_path(6)
+  plan.subjects[0].pin = south(1)
+  plan.subjects[1].length = 0
+  plan.subjects.append([
+    Subject { name: "C", length: 100, is_childrens: true, start: :new_case, pin: south(2) },
+    Subject { name: "D", length: 100, is_childrens: true, pin: south(7) },
+  ])
+
+  var librarian = Librarian.new(plan)
+  expect librarian.tiles(0, 0, 7)[1] == "1__◆___×cd__    2_______░░░×"
+  for page in ["1", "2"] {
+    librarian.press(page)
+    lines = librarian.screen.lines()
+    ignored = lines.find_where(line => line.contains("2 pins ignored (×)")) else panic("no warning")
+    expect lines[ignored + 1].contains("1 pin too high (▲)")
+  }
+
+  expect librarian.line_with("unused").trim() == "0 m is unused before this pin."
+  librarian.press(down.repeat(3))
+  expect librarian.line_with("This pin").trim()
+    == "This pin is off the path, so the subject uses its start: straight on."
+
+  expect list_of(plan).contains(
+    "  Shelf 4: C (72 cm)\n  Shelf 5: C (28 cm), D (44 cm)\n  Shelf 6: D (56 cm)\n\nRow 2, case 1"
+  )
+  ending = """
+
+    Shelved: 3 m
+    Overflow: 0 m
+    Pin too high: Kids, at 2,1 south
+    Pin ignored: C, at 2,1 south, is out of order
+    Pin ignored: D, at 7,1 south, is off the path
+
+    """
+  expect both_end_with(plan, ending)
 }
 
 test "the librarian is told of just those working pins whose faces couldn't hold their books" (

@@ -6,7 +6,7 @@ import tasks
 import unix { FakeTerminal }
 import ./example
 import ./fixtures { two_rows }
-import ./machine { expect_told, main_with, open_branch, shows }
+import ./machine { expect_told, main_with, open_branch, plan_in, put_plan, shows }
 import ./main
 import ./plan { Plan }
 import ./questions { list_of, signs_of }
@@ -88,7 +88,7 @@ test "on a full disk the last shelf list is left whole" {
   _ = open_branch()
   Fs.files["branch.txt"] = list_of(example.plan()).into_bytes()
   Fs.free_bytes = 100
-  expect_told("3s", "The shelf list wasn't written")
+  expect_told("3s", "The shelf list wasn't written: the disk is full (branch.txt)")
   expect Fs.files["branch.txt"] == list_of(example.plan())
 }
 
@@ -118,7 +118,41 @@ test "if no plan is named, the shelf list is floor-plan.txt" {
 
 test "a path that doesn't end in a name has no shelf list" {
   run_as_written()
-  Env.arguments = [each("nowhere/..", "nowhere/.")]
-  expect_told("3s", "The shelf list wasn't written")
+  (name, reason) = each(
+    ("nowhere/..", "the plan has no file name"),
+    ("nowhere/.", "the path or the operation is invalid (nowhere/..…"),
+  )
+  Env.arguments = [name]
+  expect_told("3s", "The shelf list wasn't written: {reason}")
   expect Fs.files.is_empty()
+}
+
+// ## Why a printout wasn't written
+
+test "a folder is named first for the signs, and last for the shelf list" {
+  run_as_written()
+  _ = open_branch()
+  Env.arguments = ["branch.json", "--signs", "out"]
+  for name in ["out", "branch.txt"] { Fs.folders[name] = true }
+  expect_told("3p", `The signs weren't written: "out": it's a folder`)
+  expect_told("3s", "The shelf list wasn't written: it's a folder (branch.txt)")
+}
+
+test "the plan's own file is named for the shelf list, and not for the signs" {
+  run_as_written()
+  opened = open_branch("branch.txt")
+  Env.arguments = ["branch.txt", "--signs", "branch.txt"]
+  expect_told("3p", "The signs weren't written: that's the plan's own file")
+  expect_told("3s", "The shelf list wasn't written: that's the plan's own file (branch.txt)")
+  expect Fs.files["branch.txt"] == opened
+}
+
+test "another plan's file is named for the shelf list, and not for the signs" {
+  run_as_written()
+  _ = open_branch()
+  Env.arguments = ["branch.json", "--signs", "branch.txt"]
+  put_plan(example.plan(), "branch.txt")
+  expect_told("3p", "The signs weren't written: that file holds another plan")
+  expect_told("3s", "The shelf list wasn't written: that file holds another plan (branch.txt)")
+  expect plan_in("branch.txt") == example.plan()
 }

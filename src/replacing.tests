@@ -118,7 +118,7 @@ test "--signs given a plan, as if it were --print, doesn't destroy it" {
   run_as_written()
   put_plan(example.plan(), "branch.json")
   Env.arguments = ["--signs", "branch.json"]
-  expect_told("3p", "weren't written")
+  expect_told("3p", "The signs weren't written: that file holds another plan")
   expect Fs.files["branch.json"] == json.encode(example.plan()).bytes
 }
 
@@ -217,6 +217,19 @@ test "the list and the signs don't replace each other" {
   }
 }
 
+test "the signs replace a list of nothing, which then doesn't replace them" {
+  run_as_written()
+  _ = open_branch("signs.json")
+  expect_told("jc3s", "The shelf list is in signs.txt.")
+  pathless = plan_in("signs.json")
+  expect pathless.floor.path.is_empty() and Fs.files["signs.txt"].starts_with("Shelved: 0 m\n")
+
+  expect_told("3p", "The signs are in signs.txt.")
+  expect Fs.files["signs.txt"] == signs_of(pathless)
+  expect_told("3s", list_refused("signs.txt"))
+  expect Fs.files["signs.txt"] == signs_of(pathless)
+}
+
 // The file is some plan's printout from one of its paragraphs on, perhaps with a slip or two.
 test "a printout replaces just the files that are empty, or begin as its own kind does" (
   seed: u64,
@@ -234,18 +247,19 @@ test "a printout replaces just the files that are empty, or begin as its own kin
   for slip in slips { (slip else continue).apply(edit file) }
 
   _ = open_branch("signs.json")
+  branch = plan_in("signs.json")
   name = if is_linked { "elsewhere" } else { "signs.txt" }
   if is_linked { file_details.make_symlink("elsewhere", "signs.txt") }
   for is_list in [true, false] {
     Fs.files[name] = file
-    (keys, printed, refused) = if is_list {
-      ("3s", list_of(two_rows([100, 100])), list_refused("signs.txt"))
+    (keys, printed, written, refused) = if is_list {
+      ("3s", list_of(branch), "The shelf list is in signs.txt.", list_refused("signs.txt"))
     } else {
-      ("3p", signs_of(two_rows([100, 100])), signs_refused("signs.txt"))
+      ("3p", signs_of(branch), "The signs are in signs.txt.", signs_refused("signs.txt"))
     }
 
     is_replaced = may_replace(file, is_list)
-    expect_told(keys, if is_replaced { Text("in signs.txt.") } else { refused })
+    expect_told(keys, if is_replaced { Text(written) } else { refused })
     expect Fs.files[name] == if is_replaced { printed.into_bytes() } else { file }
   }
 }

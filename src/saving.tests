@@ -1,4 +1,5 @@
 // When the plan is saved, and what happens if it can't be.
+import file_details
 import io
 import json
 import sockets { FakeSignals }
@@ -7,9 +8,11 @@ import tasks
 import unix { FakeTerminal }
 import ./endings { Ending }
 import ./example
+import ./fixtures { two_rows }
 import ./librarian { after }
 import ./machine {
-  has_logged, has_printed_a_plan, main_with, plan_in, put_plan, shows_not_saved, spare_files,
+  expect_told, has_logged, has_printed_a_plan, main_with, plan_in, put_plan, shows_not_saved,
+  spare_files,
 }
 import ./main
 import ./plan { Plan }
@@ -71,6 +74,18 @@ test "a change is saved in about half a second, even while the keys keep coming"
   for at in 0..10 { Stdin.after(1s + 100ms * at, "sl") }
   Stdin.after(3s, "q")
   expect main_with(1600ms, () => { expect Fs.files.has("plan.json") }) == 0
+}
+
+test "a plan is saved through a link, and its copy and its list go beside the link" {
+  run_as_written()
+  io.make_folders("kept")
+  put_plan(two_rows([100, 100]), "kept/real.json")
+  file_details.make_symlink("kept/real.json", "branch.json")
+  Env.arguments = ["branch.json"]
+  expect_told("x3s", "The shelf list is in branch.txt.")
+  expect file_details.link_target("branch.json") == "kept/real.json"
+  expect plan_in("kept/real.json").floor.cases.size == 5 and io.list_names("kept") == ["real.json"]
+  expect io.list_names(".") == ["branch.json", "branch.json.before-1", "branch.txt", "kept"]
 }
 
 // ## When the disk is full
