@@ -4,4 +4,4 @@ stet 55 sha384:26ddffcae810c9e652173bd82c143449b901fbec22662ef3d37be99e9c436ea6b
 limits src/main.stet
   // The plan may be in any folder, and a limit can't name the spare files beside it.
   may edit anything
-  only src/main, src/storage, src/spare, src/access may use files
+  only src/printout, src/storage, src/spare, src/access may use files

@@ -5,6 +5,7 @@ import ./form { Form }
 import ./grid { Direction, Square }
 import ./layout { Layout }
 import ./plan { Plan }
+import ./printout
 import ./wording
 
 pub table Page | title: Str | key: Char {
@@ -33,9 +34,8 @@ pub type App {
   pub notice: Text = "",
   // This stays on the screen until a save works.
   pub save_problem: Text = "",
-  // The signs page sets these, and main, which can reach files, clears them.
-  pub wants_printout: Bool = false,
-  pub wants_shelf_list: Bool = false,
+  // The signs page sets this, and the screen's loop, which can reach files, clears it.
+  pub wanted_printout: printout.Kind? = none,
   undo_plans: List<Frozen<Plan>> = [],
   redo_plans: List<Frozen<Plan>> = [],
   // All that's drawn in one go is undone together, so only its first change is recorded.

@@ -2,8 +2,6 @@
 //
 // Plans how a library's collection flows through its bookcases, and keeps the plan in FILE.
 import cli
-import error
-import file_details
 import io
 import json
 import screen_io { ScreenIo }
@@ -16,8 +14,7 @@ import ./access { Access }
 import ./app { App }
 import ./example
 import ./layout { Layout }
-import ./printout
-import ./shelf_list
+import ./printout { Printer }
 import ./signs
 import ./spare { Spare }
 import ./storage { Storage }
@@ -34,15 +31,13 @@ data Options {
 Options is cli.Cli { file as "FILE" }
 
 // The limits can't say which files it changes, so this says how. Nothing removes or renames one.
-claim never uses files except [files.read, io.update, write_printout, Spare.write, Access.save_new]
+claim never uses files except [files.read, io.update, Printer.write, Spare.write, Access.save_new]
 
 // How long the program has to finish after a signal such as SIGTERM.
 pub const time_to_stop = 5s
 const save_interval = 500ms
 
 type Failure { message: LogLine }
-
-data Paths { plan: Path, signs: Path, shelf_list: Path? }
 
 type State {
   app: App,
@@ -65,80 +60,17 @@ fn autosave(path: Path, edit state: State) {
   state.save_due = Clock.monotonic() + save_interval
 }
 
-// The plan may have no file yet, so this also compares the places where each would be saved.
-fn Paths.leads_to_plan(self, path: Path) -> Bool {
-  io.is_same_file(@plan, path)
-    or io.is_within(file_details.resolve_link(path), file_details.resolve_link(@plan))
-}
-
-data HoldsSomethingElse {}
-
-HoldsSomethingElse is Shown {
-  fn text(self) -> LogLine { "that file holds something else" }
-}
-
-// Only an ordinary file is read. A save writes to a printer, and refuses a folder or a pipe.
-fn holds_something_else(path: Path, kind: printout.Kind) -> Bool {
-  io.stat(path)?.kind == :file and not kind.may_replace(io.read(path))
-}
-
-// Replaces only an empty file, or one that begins as this kind of printout does.
-fn write_printout(paths: Paths, to: Path, kind: printout.Kind, text: Str) {
-  claim never uses files except [files.read, io.save]
-  claim before io.save(path, _, _) {
-    last Paths.leads_to_plan(paths, path) returned false
-      and last storage.holds_plan(path) returned false
-      and last holds_something_else(path, kind) returned false
-  }
-
-  if paths.leads_to_plan(to) { fail error.other("that's the plan's own file") }
-  if storage.holds_plan(to) { fail error.other("that file holds another plan") }
-  if holds_something_else(to, kind) { fail HoldsSomethingElse {} }
-  io.save(to, text)
-}
-
-fn print_if_asked(paths: Paths, edit state: State) {
-  if not replace(edit state.app.wants_printout, false) { return }
-  text = signs.printout(state.app.plan, state.app.layout)
-  write_printout(paths, paths.signs, :signs, text) catch e {
-    state.app.notice = "The signs weren't written: {e}"
-    if e is HoldsSomethingElse(_) { state.app.notice.add(" ({paths.signs.display()})") }
-    return
-  }
-
-  state.app.notice = "The signs are in {paths.signs.display()}."
-}
-
-// Returns what to tell the librarian.
-fn write_shelf_list(paths: Paths, app: App) -> Text {
-  path = paths.shelf_list else return "The shelf list wasn't written: the plan has no file name"
-  write_printout(paths, path, :shelf_list, shelf_list.printout(app.plan, app.layout)) catch e {
-    reason = match e {
-      io.Error(failure) => "{failure.reason}"
-      else => "{e}"
-    }
-
-    // The path comes last, since a long one is cut short.
-    return "The shelf list wasn't written: {reason} ({path.display()})"
-  }
-
-  "The shelf list is in {path.display()}."
-}
-
-fn list_if_asked(paths: Paths, edit app: App) {
-  if replace(edit app.wants_shelf_list, false) { app.notice = write_shelf_list(paths, app) }
-}
-
 // Takes over the terminal, runs the view until it ends, and then puts the terminal back.
-fn run_on_screen(paths: Paths, edit state: State) -> ui.Ending {
+fn run_on_screen(path: Path, printer: Printer, edit state: State) -> ui.Ending {
   (ending, received) = terminal.full_screen(time_to_stop, screen => with ScreenIo = screen.io() {
     ui.run(edit state, (edit draft, edit provider) => with ui.View = edit provider {
       // ui.run only notices a signal between batches of keys, and one can outlast `time_to_stop`.
       if not tasks.yield_now() { return ui.quit() }
-      autosave(paths.plan, edit draft)
+      autosave(path, edit draft)
       view.show(edit draft.app)
-      print_if_asked(paths, edit draft)
-      list_if_asked(paths, edit draft.app)
+      if draft.app.wanted_printout.take() is some(kind) {
+        draft.app.notice = printer.print(kind, draft.app.plan, draft.app.layout)
+      }
     })
   }) catch e {
     fail Failure { message: "can't use the terminal: {e}" }
@@ -177,11 +109,11 @@ fn name_copy(original: Spare) {
   }
 }
 
-fn edit_plan(paths: Paths, take state: State) -> u8 {
+fn edit_plan(path: Path, printer: Printer, take state: State) -> u8 {
   // The screen still gets these signals, but one that comes later mustn't kill the last save.
   sockets.ignore_signals([:term, :int, :hup, :quit], () => {
-    ending = run_on_screen(paths, edit state)
-    is_saved = last_save(paths.plan, edit state)
+    ending = run_on_screen(path, printer, edit state)
+    is_saved = last_save(path, edit state)
     if state.storage.original is some(original) { name_copy(original) }
     match ending {
       _ if not is_saved => 1
@@ -191,31 +123,10 @@ fn edit_plan(paths: Paths, take state: State) -> u8 {
   })
 }
 
-// Puts .txt in place of the name's last dot and what follows, or adds it if there's no dot. Returns
-// none if the path doesn't end in a name.
-fn shelf_list_beside(plan: Setting) -> Path? {
-  // with_extension doesn't count a dot that begins the name.
-  name = try plan.path_text().split('/').last()
-  list = if name.find_last('.') == 0 {
-    plan.parent_folder().join_path(".txt")
-  } else {
-    try plan.with_extension("txt")
-  }
-
-  "{list}"
-}
-
 fn run(options: Options) -> u8 {
   plan_name: Setting = if options.file is some(file) { file.setting() } else { "floor-plan.json" }
-  paths = Paths {
-    plan: "{plan_name}",
-    signs: if options.signs is some(file) { file.path() } else { "signs.txt" },
-    shelf_list: shelf_list_beside(plan_name),
-  }
-
-  storage = Storage.open(paths.plan) catch e {
-    fail Failure { message: "can't read the plan: {e}" }
-  }
+  path: Path = "{plan_name}"
+  storage = Storage.open(path) catch e { fail Failure { message: "can't read the plan: {e}" } }
 
   if options.example and storage.has_file() {
     fail Failure { message: "that file already has a plan, so name a new one for --example" }
@@ -224,11 +135,13 @@ fn run(options: Options) -> u8 {
   plan = if options.example { example.plan() } else { storage.plan }
   if not options.print {
     state = State { app: App.new(plan), storage, save_due: Clock.monotonic() + save_interval }
-    return edit_plan(paths, state)
+    signs_path: Path = if options.signs is some(file) { file.path() } else { "signs.txt" }
+    printer = Printer.new(plan_name, signs_path)
+    return edit_plan(path, printer, state)
   }
 
   if not (options.example or storage.has_file()) {
-    fail Failure { message: "there's no plan to print in {paths.plan.display()}" }
+    fail Failure { message: "there's no plan to print in {path.display()}" }
   }
 
   io.write_stdout(signs.printout(plan, Layout.of(plan))) catch e {

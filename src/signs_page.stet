@@ -14,6 +14,6 @@ pub fn show(edit app: App) {
     ui.label("")
   }))
 
-  if ui.is_pressed(:char('p'), help: "print to a file") { app.wants_printout = true }
-  if ui.is_pressed(:char('s'), help: "shelf list") { app.wants_shelf_list = true }
+  if ui.is_pressed(:char('p'), help: "print to a file") { app.wanted_printout = :signs }
+  if ui.is_pressed(:char('s'), help: "shelf list") { app.wanted_printout = :shelf_list }
 }
