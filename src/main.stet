@@ -3,7 +3,6 @@
 // Plans how a library's collection flows through its bookcases, and keeps the plan in FILE.
 import cli
 import io
-import json
 import screen_io { ScreenIo }
 import sockets
 import system { Setting }
@@ -15,6 +14,8 @@ import ./app { App }
 import ./example
 import ./layout { Layout }
 import ./printout { Printer }
+import ./report { Failure, tell }
+import ./saving { Saver }
 import ./signs
 import ./spare { Spare }
 import ./storage { Storage }
@@ -35,38 +36,16 @@ claim never uses files except [files.read, io.update, Printer.write, Spare.write
 
 // How long the program has to finish after a signal such as SIGTERM.
 pub const time_to_stop = 5s
-const save_interval = 500ms
 
-type Failure { message: LogLine }
-
-type State {
-  app: App,
-  storage: Storage,
-  // When the changes that aren't in the file yet are to be saved.
-  save_due: MonotonicTime,
-}
-
-fn tell(message: LogLine) { Log.line("shelf-flow: {message}") }
-
-// The librarian can carry on after a failure, and the save is tried again.
-fn autosave(path: Path, edit state: State) {
-  if state.storage.needs_saving(state.app.plan) {
-    // The timer wakes an idle screen, but it doesn't go off while keys are waiting.
-    if not (ui.every("save", save_interval) or Clock.monotonic() >= state.save_due) { return }
-    state.app.save_problem.clear()
-    state.storage.save(path, state.app.plan) catch e { state.app.save_problem = "Not saved: {e}" }
-  }
-
-  state.save_due = Clock.monotonic() + save_interval
-}
+type State { app: App, saver: Saver }
 
 // Takes over the terminal, runs the view until it ends, and then puts the terminal back.
-fn run_on_screen(path: Path, printer: Printer, edit state: State) -> ui.Ending {
+fn run_on_screen(printer: Printer, edit state: State) -> ui.Ending {
   (ending, received) = terminal.full_screen(time_to_stop, screen => with ScreenIo = screen.io() {
     ui.run(edit state, (edit draft, edit provider) => with ui.View = edit provider {
       // ui.run only notices a signal between batches of keys, and one can outlast `time_to_stop`.
       if not tasks.yield_now() { return ui.quit() }
-      autosave(path, edit draft)
+      draft.saver.autosave(edit draft.app)
       view.show(edit draft.app)
       if draft.app.wanted_printout.take() is some(kind) {
         draft.app.notice = printer.print(kind, draft.app.plan, draft.app.layout)
@@ -81,40 +60,11 @@ fn run_on_screen(path: Path, printer: Printer, edit state: State) -> ui.Ending {
   :interrupted
 }
 
-// If the plan can't be put in its own file, this says where it is instead, and returns false.
-fn last_save(path: Path, edit state: State) -> Bool {
-  state.storage.save(path, state.app.plan) catch e {
-    unsaved = state.storage.set_aside(path, state.app.plan) catch second {
-      Console.print(json.encode(state.app.plan))
-      tell("can't save the plan, so it's printed above: {e}; {second}")
-      return false
-    }
-
-    tell("can't save the plan, so it's in {unsaved.display()}: {e}")
-    return false
-  }
-
-  true
-}
-
-fn name_copy(original: Spare) {
-  name = (original.path else return).display()
-
-  // A file that can't be looked at just now is taken to be as this run left it.
-  is_on_disk = original.is_on_disk() catch _ { original.is_written }
-  if is_on_disk {
-    tell("the plan as it was opened is in {name}")
-  } else if original.is_written {
-    tell("the plan as it was opened was in {name}, which something else has changed or removed")
-  }
-}
-
-fn edit_plan(path: Path, printer: Printer, take state: State) -> u8 {
+fn edit_plan(printer: Printer, take state: State) -> u8 {
   // The screen still gets these signals, but one that comes later mustn't kill the last save.
   sockets.ignore_signals([:term, :int, :hup, :quit], () => {
-    ending = run_on_screen(path, printer, edit state)
-    is_saved = last_save(path, edit state)
-    if state.storage.original is some(original) { name_copy(original) }
+    ending = run_on_screen(printer, edit state)
+    is_saved = state.saver.finish(state.app.plan)
     match ending {
       _ if not is_saved => 1
       :quit => 0
@@ -134,10 +84,10 @@ fn run(options: Options) -> u8 {
 
   plan = if options.example { example.plan() } else { storage.plan }
   if not options.print {
-    state = State { app: App.new(plan), storage, save_due: Clock.monotonic() + save_interval }
+    state = State { app: App.new(plan), saver: Saver.new(path, storage) }
     signs_path: Path = if options.signs is some(file) { file.path() } else { "signs.txt" }
     printer = Printer.new(plan_name, signs_path)
-    return edit_plan(path, printer, state)
+    return edit_plan(printer, state)
   }
 
   if not (options.example or storage.has_file()) {

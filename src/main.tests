@@ -1,5 +1,6 @@
 // How a run starts and ends. The other tests of a whole run are in saving.tests, spare_files.tests,
 // permissions.tests, printing.tests, replacing.tests and endings.tests.
+import json
 import sockets { FakeSignals }
 import system { FakeDisk, FakeEnv, FakeLog, FakeStdin, FakeStdout }
 import tasks

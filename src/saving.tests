@@ -1,7 +1,6 @@
 // When the plan is saved, and what happens if it can't be.
 import file_details
 import io
-import json
 import sockets { FakeSignals }
 import system { FakeDisk, FakeEnv, FakeLog, FakeStdin, FakeStdout }
 import tasks
@@ -15,7 +14,6 @@ import ./machine {
   spare_files,
 }
 import ./main
-import ./plan { Plan }
 
 with Env = FakeEnv { vars: Map(), arguments: ["plan.json"] },
   Fs, Disk, FileInfo, FileControl = FakeDisk.new(),
