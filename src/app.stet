@@ -34,7 +34,7 @@ pub type App {
   pub notice: Text = "",
   // This stays on the screen until a save works.
   pub save_problem: Text = "",
-  // The signs page sets this, and the screen's loop, which can reach files, clears it.
+  // The signs page sets this, and the session, which can reach files, clears it.
   pub wanted_printout: printout.Kind? = none,
   undo_plans: List<Frozen<Plan>> = [],
   redo_plans: List<Frozen<Plan>> = [],

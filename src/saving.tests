@@ -14,6 +14,7 @@ import ./machine {
   spare_files,
 }
 import ./main
+import ./session { time_to_stop }
 
 with Env = FakeEnv { vars: Map(), arguments: ["plan.json"] },
   Fs, Disk, FileInfo, FileControl = FakeDisk.new(),
@@ -155,7 +156,7 @@ test "another run that's stuck in a save doesn't take this run's work down with 
   Signals.after(closed_at, :hup)
   _ = main_with(1s, () => io.update("plan.json", _ => {
     // By then this run would have been killed.
-    _ = tasks.sleep(closed_at + main.time_to_stop - 1s)
+    _ = tasks.sleep(closed_at + time_to_stop - 1s)
     expect io.exists("plan.json.unsaved-1")
     json.encode(example.plan()).into_bytes()
   }))
