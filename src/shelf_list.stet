@@ -3,7 +3,7 @@ import ./floor { Face }
 import ./layout { Bay, Layout, Stretch }
 import ./plan { Plan }
 import ./shelf_rules
-import ./signs
+import ./wording
 
 spec fn listed_length(shelves: [List<Stretch>], subject: Int) -> Int {
   shelves.sum(shelf => shelf_rules.length_in(shelf, subject))
@@ -64,7 +64,7 @@ fn contents(shelf: [Stretch], plan: Plan) -> Text {
     .join(", ")
 }
 
-// Returns each face on the path, in the order of their turns, and then the signs' summary.
+// Returns each face on the path, in the order of their turns, and then the summary.
 pub fn printout(plan: Plan, layout: Layout) -> Text {
   var text = ""
   for turn, shelves in all_shelves(layout.bays) {
@@ -74,5 +74,5 @@ pub fn printout(plan: Plan, layout: Layout) -> Text {
     text.add("\n")
   }
 
-  text + signs.summary(plan, layout)
+  text + wording.summary(plan, layout)
 }

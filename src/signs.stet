@@ -1,10 +1,10 @@
 // The sign for the end of each row.
 import extra/tui { Run }
-import ./collection { metres }
 import ./floor { Face }
 import ./layout { Bay, Layout }
 import ./plan { Plan }
 import ./rows { Row }
+import ./wording
 
 // As much of a subject as can be followed without leaving the row. Its cases are counted from the
 // left. The rows are where the subject's books are just before it and just after it.
@@ -92,32 +92,10 @@ pub fn sign(index: Size, plan: Plan, layout: Layout) -> List<Text> {
   lines
 }
 
-// Returns how much is shelved, then what didn't fit, and then the pins that are too high or
-// ignored.
-pub fn summary(plan: Plan, layout: Layout) -> Text {
-  var text = "Shelved: {metres(layout.shelved())} m\nOverflow: {metres(layout.overflow())} m\n"
-  for at, placement in layout.placements {
-    if placement.overflow > 0 {
-      text.add("  {plan.subjects[at].name}: {metres(placement.overflow)} m\n")
-    }
-  }
-
-  for at, subject in plan.subjects {
-    face = subject.pin else continue
-    if layout.pins[at].problem() is some(problem) {
-      text.add("Pin ignored: {subject.name}, at {face.label()}, is {problem}\n")
-    } else if layout.is_pin_too_high(at, plan) {
-      text.add("Pin too high: {subject.name}, at {face.label()}\n")
-    }
-  }
-
-  text
-}
-
 // Returns all of the signs, and then the summary.
 pub fn printout(plan: Plan, layout: Layout) -> Text {
   var text = ""
   for index in 0..layout.rows.size { text.add(sign(index, plan, layout).join("\n") + "\n\n") }
 
-  text + summary(plan, layout)
+  text + wording.summary(plan, layout)
 }

@@ -1,3 +1,4 @@
+import ./collection { metres }
 import ./example
 import ./fixtures { south, two_rows }
 import ./generators { Scatter, plan_with_rows, plan_with_starts_and_pins }

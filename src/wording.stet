@@ -1,5 +1,6 @@
-// Puts a layout's troubles into words.
+// Puts a layout's troubles into words: its breaks, its overflow and its pins.
 import ./breaks { Break }
+import ./collection { metres }
 import ./floor { Face }
 import ./layout { Layout, Stretch }
 import ./plan { Plan }
@@ -21,4 +22,26 @@ pub fn describe_break(found: Break, plan: Plan, layout: Layout) -> Text {
   after = books_on(found.to, layout)[0].subject
   name = plan.subjects[after].name
   if before == after { "{trouble}, within {name}." } else { "{trouble}, where {name} begins." }
+}
+
+// Returns the ending of both printouts: how much is shelved, then what didn't fit, and then the
+// pins that are too high or ignored.
+pub fn summary(plan: Plan, layout: Layout) -> Text {
+  var text = "Shelved: {metres(layout.shelved())} m\nOverflow: {metres(layout.overflow())} m\n"
+  for at, placement in layout.placements {
+    if placement.overflow > 0 {
+      text.add("  {plan.subjects[at].name}: {metres(placement.overflow)} m\n")
+    }
+  }
+
+  for at, subject in plan.subjects {
+    face = subject.pin else continue
+    if layout.pins[at].problem() is some(problem) {
+      text.add("Pin ignored: {subject.name}, at {face.label()}, is {problem}\n")
+    } else if layout.is_pin_too_high(at, plan) {
+      text.add("Pin too high: {subject.name}, at {face.label()}\n")
+    }
+  }
+
+  text
 }
