@@ -78,10 +78,14 @@ fn index_rows(all_rows: [Row]) -> Map<Face, Size> {
   row_of
 }
 
+fn row_index(face: Face, row_of: Map<Face, Size>) -> Size {
+  row_of.get(face) else panic("every face has a row")
+}
+
 fn rows_by_subject(bays: [Bay], row_of: Map<Face, Size>, subject_count: Size) -> List<List<Size>> {
   var found = List.filled(subject_count, Set<Size>())
   for bay in bays {
-    row = row_of.get(bay.face) else panic("every face has a row")
+    row = row_index(bay.face, row_of)
     for stretch in bay.stretches { found[stretch.subject].add(row) }
   }
 
@@ -96,15 +100,11 @@ fn empty_bays(plan: Plan) -> List<Bay> {
   var bays = List<Bay>()
   for face in route.faces_in_order(plan.floor) {
     shelving = plan.floor.case_of(face).shelving
-    capacity = shelving.shelves * shelf_at(shelving, 0).capacity(plan.settings)
+    capacity = shelving.shelves * pour.capacity(shelving.width, plan.settings)
     bays.push(Bay { face, shelving, capacity })
   }
 
   bays
-}
-
-fn shelf_at(shelving: Shelving, level: Size) -> Shelf {
-  Shelf { width: shelving.width, top: shelving.top_of(level), level }
 }
 
 // The shelves in the order that they fill, and where each one is.
@@ -118,9 +118,15 @@ fn line_up(bays: [Bay], row_of: Map<Face, Size>) -> Line {
 
   var line = Line {}
   for turn, bay in bays {
-    row = row_of.get(bay.face) else panic("every face has a row")
+    row = row_index(bay.face, row_of)
     for level in 0..bay.shelving.shelves {
-      line.shelves.push(Shelf { ..shelf_at(bay.shelving, level), row })
+      line.shelves.push(Shelf {
+        width: bay.shelving.width,
+        top: bay.shelving.top_of(level),
+        level,
+        row,
+      })
+
       line.places.push(Place { turn, level })
     }
   }
@@ -284,9 +290,7 @@ pub fn Layout.of(plan: Plan) -> Layout {
 pub fn Layout.bay(self, face: Face) -> read Bay? { @bays[try @turn_of.get(face)] }
 
 // Rows are numbered from 1.
-pub fn Layout.row_number(self, face: Face) -> Int {
-  (@row_of.get(face) else panic("every face has a row")) + 1
-}
+pub fn Layout.row_number(self, face: Face) -> Int { row_index(face, @row_of) + 1 }
 
 pub fn Layout.faces_off_path(self) -> Int { @row_of.size - @bays.size }
 
@@ -324,7 +328,11 @@ pub fn Layout.is_pin_too_high(self, subject: Size, plan: Plan) -> Bool {
 
   :works(turn) = @pins[subject] else return false
   shelving = @bays[turn].shelving
-  not shelf_at(shelving, shelving.shelves - 1).suits(plan.subjects[subject], plan.settings)
+  not pour.is_low_enough(
+    shelving.top_of(shelving.shelves - 1),
+    plan.subjects[subject],
+    plan.settings,
+  )
 }
 
 // Unless its pin is ignored or too high, a subject with any books has some on the pin's face.

@@ -5,7 +5,7 @@ import ./settings { Settings }
 
 // `top` is the height of the top of the shelf's opening, which is as high as a book on it can
 // reach. Level 0 is the top shelf of a face, and `row` is the row that the face is in.
-pub data Shelf { width: ShelfWidth, top: Int, level: Size = 0, row: Size = 0 }
+pub data Shelf { width: ShelfWidth, top: Int, level: Size, row: Size }
 
 // A point in the line of shelves. `offset` is in centimetres from the shelf's left end, as seen
 // from the front.
@@ -55,8 +55,8 @@ pub spec fn are_in_order(placements: [Placement]) -> Bool {
 
 pub spec fn length_of(pieces: [Piece]) -> Int { pieces.sum(piece => piece.end - piece.start) }
 
-spec fn leaves_room_to_grow(shelf: Shelf, filled: Int, settings: Settings) -> Bool {
-  (shelf.width - filled) * 100 >= shelf.width * settings.growth_percent
+spec fn leaves_room_to_grow(width: ShelfWidth, filled: Int, settings: Settings) -> Bool {
+  (width - filled) * 100 >= width * settings.growth_percent
 }
 
 spec fn is_too_high(shelf: Shelf, subject: Subject, settings: Settings) -> Bool {
@@ -66,7 +66,7 @@ spec fn is_too_high(shelf: Shelf, subject: Subject, settings: Settings) -> Bool 
 spec fn is_allowed(piece: Piece, shelves: [Shelf], subject: Subject, settings: Settings) -> Bool {
   piece.shelf < shelves.size
     and piece.start < piece.end
-    and leaves_room_to_grow(shelves[piece.shelf], piece.end, settings)
+    and leaves_room_to_grow(shelves[piece.shelf].width, piece.end, settings)
     and not is_too_high(shelves[piece.shelf], subject, settings)
 }
 
@@ -90,7 +90,7 @@ pub spec fn is_used_up(
   if index < 0 or index >= shelves.size { return true }
   filled = if index == spot.shelf { spot.offset } else { 0 }
   is_too_high(shelves[index], subject, settings)
-    or not leaves_room_to_grow(shelves[index], filled + 1, settings)
+    or not leaves_room_to_grow(shelves[index].width, filled + 1, settings)
 }
 
 spec fn has_no_room_after(
@@ -113,7 +113,7 @@ spec fn is_packed_left(pieces: [Piece], from: Spot) -> Bool {
 // One of the pieces leaves nothing of this shelf but its room to grow.
 pub spec fn fills(pieces: [Piece], shelves: [Shelf], index: Int, settings: Settings) -> Bool {
   0 <= index < shelves.size and any piece in pieces {
-    piece.shelf == index and not leaves_room_to_grow(shelves[index], piece.end + 1, settings)
+    piece.shelf == index and not leaves_room_to_grow(shelves[index].width, piece.end + 1, settings)
   }
 }
 
@@ -130,16 +130,16 @@ spec fn skips_nothing(
   }
 }
 
-// Returns how many centimetres of the shelf may hold books.
-pub fn Shelf.capacity(self, settings: Settings) -> Size {
-  claim leaves_room_to_grow(self, result, settings)
-  claim not leaves_room_to_grow(self, result + 1, settings)
+// Returns how many centimetres of a shelf of this width may hold books.
+pub fn capacity(width: ShelfWidth, settings: Settings) -> Size {
+  claim leaves_room_to_grow(width, result, settings)
+  claim not leaves_room_to_grow(width, result + 1, settings)
 
-  @width * (100 - settings.growth_percent) / 100
+  width * (100 - settings.growth_percent) / 100
 }
 
-pub fn Shelf.suits(self, subject: Subject, settings: Settings) -> Bool {
-  not subject.is_childrens or @top <= settings.childrens_height
+pub fn is_low_enough(top: Int, subject: Subject, settings: Settings) -> Bool {
+  not subject.is_childrens or top <= settings.childrens_height
 }
 
 // A shelf is only passed over once a book has gone on a later one. So children's books that have no
@@ -182,8 +182,8 @@ fn pour_subject(
 
     if left == 0 { break }
     start = if index == from.shelf { from.offset } else { 0 }
-    length = min(shelves[index].capacity(settings) - start, left)
-    if length > 0 and shelves[index].suits(subject, settings) {
+    length = min(capacity(shelves[index].width, settings) - start, left)
+    if length > 0 and is_low_enough(shelves[index].top, subject, settings) {
       pieces.push(Piece { shelf: index, start, end: start + length })
       reached = Spot { shelf: index, offset: start + length }
       left -= length

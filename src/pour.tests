@@ -1,8 +1,11 @@
 import ./collection { max_length }
 import ./settings { GrowthPercent }
 
-const low = Shelf { width: 100, top: 130 }
-const high = Shelf { width: 100, top: 131 }
+// These subjects all go straight on, so a shelf's level and row make no difference.
+fn lone_shelf(width: ShelfWidth, top: Int) -> Shelf { Shelf { width, top, level: 0, row: 0 } }
+
+const low = lone_shelf(100, 130)
+const high = lone_shelf(100, 131)
 
 fn adult(length: Length) -> Subject { Subject { name: "Adult", length } }
 fn childrens(length: Length) -> Subject { Subject { name: "Young", length, is_childrens: true } }
@@ -25,7 +28,7 @@ test "subjects share a shelf, and run on to the next when it has only room to gr
 }
 
 test "room to grow is rounded up" {
-  narrow = Shelf { width: 90, top: 40 }
+  narrow = lone_shelf(90, 40)
   expect poured([narrow], [adult(90)], Settings { growth_percent: 25 }) == ["0:0-67 +23"]
 }
 
@@ -51,7 +54,7 @@ test "pouring matches shelving one centimetre at a time" (
   amounts: List<(SmallLength, Bool)>,
   growth_percent: GrowthPercent,
 ) {
-  shelves = sizes.map(((width, is_high)) => Shelf { width, top: if is_high { 131 } else { 130 } })
+  shelves = sizes.map(((width, is_high)) => lone_shelf(width, if is_high { 131 } else { 130 }))
   subjects = amounts.map(((length, is_childrens)) => Subject { name: "S", length, is_childrens })
   var slots = List<(Int, Int)>()
   for index, shelf in shelves {
