@@ -128,17 +128,11 @@ fn Window.paint_pin(edit self, face: Face, char: Char) {
   cell = Cell { char, style: Style { ..cell.style, bold: true, dim: false } }
 }
 
-// Ignored pins are marked last, so that a working one on the same face doesn't hide the trouble.
+// If a face has a working pin, its ignored ones belong to later subjects. So they're painted later,
+// and the working one doesn't hide the trouble.
 fn Window.paint_pins(edit self, plan: Plan, layout: Layout) {
   for at, subject in plan.subjects {
-    mark = if layout.is_pin_too_high(at, plan) { palette.too_high_pin } else { palette.working_pin }
-    @paint_pin(subject.pin else continue, mark)
-  }
-
-  for at, subject in plan.subjects {
-    if subject.pin is some(face) and layout.pins[at].is_ignored() {
-      @paint_pin(face, palette.ignored_pin)
-    }
+    @paint_pin(subject.pin else continue, palette.pin_mark(layout.pins[at].trouble()))
   }
 }
 

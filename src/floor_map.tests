@@ -54,7 +54,7 @@ test "the map marks every pinned face, and nothing else" (seed: u64) {
     for at, subject in plan.subjects {
       if subject.pin is some(face) and face.square == square {
         pinned.add(face)
-        if librarian.app.layout.pins[at] is not :works(_) { ignored.add(face) }
+        if librarian.app.layout.pins[at] is not :works(_, _) { ignored.add(face) }
         if is_pinned_in_vain(plan, at) { in_vain.add(face) }
       }
     }

@@ -105,7 +105,7 @@ pub fn show(edit app: App) {
     })
 
     ui.column(width: :fixed(side_width), () => {
-      pin_warning.show(app.plan, app.layout)  // Here it takes no room from the map.
+      pin_warning.show(app.layout.pins)  // Here it takes no room from the map.
       legend.show(app)
       front_view.show(app)
     })

@@ -157,7 +157,7 @@ fn bounds_of(statuses: [PinStatus], places: [Place]) -> List<Bounds> {
         and (done == at or bounds[done - 1].end == (bounds[done].pin else bounds[done].end))
     }
 
-    pin: Size? = if status is :works(turn) { first_shelf(turn, places) } else { none }
+    pin: Size? = if status is :works(turn, _) { first_shelf(turn, places) } else { none }
     bounds[at] = Bounds { pin, end }
     end = pin else end
   }
@@ -235,6 +235,7 @@ pub fn Layout.of(plan: Plan) -> Layout {
 
   claim result.pins.size == result.starts.size == plan.subjects.size
   claim pins.are_right(result.pins, plan.subjects, result.turn_of)
+  claim shelf_rules.are_high_pins_found(result.pins, result.bays, plan)
   claim shelf_rules.keep_to_starts(result.bays, result.starts, result.pins)
   claim every at, subject in plan.subjects {
     shelf_rules.starts_as_told(
@@ -257,7 +258,7 @@ pub fn Layout.of(plan: Plan) -> Layout {
   all_rows = rows.find(plan.floor, turn_of)
   row_of = index_rows(all_rows)
   line = line_up(bays, row_of)
-  statuses = pins.check(plan.subjects, turn_of)
+  statuses = pins.check(plan, turn_of)
   bounds = bounds_of(statuses, line.places)
   placements = pour.pour(line.shelves, plan.subjects, bounds, plan.settings)
   shelve(edit bays, line.places, placements)
@@ -312,27 +313,10 @@ pub fn Layout.capacity(self) -> Int { @bays.sum(bay => bay.capacity) }
 // Returns how many more centimetres the shelves could hold, from the working pin before this
 // subject's up to its own. Returns none unless it has a working pin.
 pub fn Layout.unused_before_pin(self, subject: Size) -> Int? {
-  :works(turn) = @pins[subject] else return none
-  previous = @pins[..subject].last_where(status => status is :works(_))
-  first = if previous is some(:works(earlier)) { earlier } else { 0 }
+  :works(turn, _) = @pins[subject] else return none
+  previous = @pins[..subject].last_where(status => status is :works(_, _))
+  first = if previous is some(:works(earlier, _)) { earlier } else { 0 }
   @bays[first..turn].sum(bay => bay.capacity - bay.filled())
-}
-
-// Whether the subject has a working pin on a face with no shelf that's low enough for it. `plan` is
-// the one that this is the layout of.
-pub fn Layout.is_pin_too_high(self, subject: Size, plan: Plan) -> Bool {
-  claim result
-    == (@pins[subject] is :works(turn) and every level in 0..@bays[turn].shelving.shelves {
-      not shelf_rules.is_within_reach(subject, @bays[turn].shelving, level, plan)
-    })
-
-  :works(turn) = @pins[subject] else return false
-  shelving = @bays[turn].shelving
-  not pour.is_low_enough(
-    shelving.top_of(shelving.shelves - 1),
-    plan.subjects[subject],
-    plan.settings,
-  )
 }
 
 // Unless its pin is ignored or too high, a subject with any books has some on the pin's face.
@@ -340,14 +324,13 @@ pub proof fn pins_hold_their_books(plan: Plan, at: Size) {
   claim if at < plan.subjects.size
       and plan.subjects[at].length > 0
       and Layout.of(plan) returns layout
-      and layout.pins[at] is :works(turn)
-      and layout.is_pin_too_high(at, plan) returns false {
+      and layout.pins[at] is :works(turn, false) {
     any stretch in layout.bays[turn].stretches { stretch.subject == at }
   }
 
   if at < plan.subjects.size
       and Layout.of(plan) returns layout
-      and layout.pins[at] is :works(turn) {
+      and layout.pins[at] is :works(turn, _) {
     no_start_passes_pin(layout, plan, at, turn, at)
     bay = layout.bays[turn]
     bottom = bay.shelving.shelves - 1

@@ -1,6 +1,7 @@
 // Each subject has a color, and a letter for terminals and eyes that can't tell the colors apart.
 // Both repeat in a long list, but neighbours always differ.
 import extra/tui { Style }
+import ./pins { Trouble }
 
 const letters = "abcdefghijklmnopqrstuvwxyzABCDEFGHIJKLMNOPQRSTUVWXYZ"
 
@@ -10,9 +11,11 @@ const backgrounds: [u8; 11] = [75, 215, 114, 183, 221, 80, 218, 149, 111, 180, 1
 pub const trouble = Style { color: :red, bold: true }
 pub const faint = Style { dim: true }
 
-pub const working_pin = '◆'
-pub const too_high_pin = '▲'
-pub const ignored_pin = '×'
+pub table pin_mark(wrong: Trouble?) -> Char {
+  none            => '◆'
+  some(:too_high) => '▲'
+  some(:ignored)  => '×'
+}
 
 pub fn letter(subject: Size) -> Char { Char(letters[subject % letters.size]) }
 

@@ -3,6 +3,7 @@ import ./collection { Subject }
 import ./fixtures { south, two_rows }
 import ./floor { Case, Shelving }
 import ./generators { plan_for_children }
+import ./layout { Layout }
 import ./librarian { Librarian, down }
 import ./plan { Plan }
 import ./questions { is_pinned_in_vain, list_of, signs_of }
@@ -124,7 +125,7 @@ test "the librarian is told of just those working pins whose faces couldn't hold
       lines.add("Pin too high: {subject.name}, at {face.label()}\n")
     }
 
-    if layout.pins[at].problem() is some(problem) {
+    if layout.pins[at].why_ignored() is some(problem) {
       lines.add("Pin ignored: {subject.name}, at {face.label()}, is {problem}\n")
     }
   }

@@ -47,16 +47,17 @@ test "a pin on or before an earlier working pin's face is ignored, and the start
   plan.subjects[1].pin = south(5)
   plan.subjects[2].start = :new_case
   plan.subjects[2].pin = south(each(2, 5))
-  expect Layout.of(plan).pins == [:unpinned, :works(3), :out_of_order]
+  expect Layout.of(plan).pins == [:unpinned, :works(3, is_too_high: false), :out_of_order]
   expect beginning(plan, 2) == "shelf 1 at 6,1" and Layout.of(plan).unused_before_pin(2) is none
 }
 
 test "an ignored pin doesn't put a later one out of order" {
   var plan = two_rows([100, 100, 100])
   for at, column in [5, 1, 2] { plan.subjects[at].pin = south(column) }
-  expect Layout.of(plan).pins == [:works(3), :out_of_order, :out_of_order]
+  expect Layout.of(plan).pins == [:works(3, is_too_high: false), :out_of_order, :out_of_order]
   plan.floor.shorten_path(3)
-  expect Layout.of(plan).pins == [:off_path, :works(0), :works(1)]
+  expect Layout.of(plan).pins
+    == [:off_path, :works(0, is_too_high: false), :works(1, is_too_high: false)]
 }
 
 // Otherwise the generated tests could pass without having met one.
@@ -64,5 +65,5 @@ test "generated plans often have each kind of pin, and several that work" {
   layouts = List.filled_by(100, seed => Layout.of(plan_with_starts_and_pins(u64(seed))))
   expect layouts.count(layout => layout.pins.has(:off_path)) >= 10
   expect layouts.count(layout => layout.pins.has(:out_of_order)) >= 10
-  expect layouts.count(layout => layout.pins.count(pin => pin is :works(_)) >= 2) >= 10
+  expect layouts.count(layout => layout.pins.count(pin => pin is :works(_, _)) >= 2) >= 10
 }

@@ -21,7 +21,7 @@ pub fn is_pinned_in_vain(plan: Plan, subject: Size) -> Bool {
   var tried = plan
   tried.subjects[subject].length = 1
   layout = Layout.of(tried)
-  layout.pins[subject] is :works(turn)
+  layout.pins[subject] is :works(turn, _)
     and not layout.bays[turn].stretches.any(stretch => stretch.subject == subject)
 }
 

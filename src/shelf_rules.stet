@@ -122,7 +122,9 @@ pub spec fn comes_before(turn: Int, level: Int, place: Place) -> Bool {
 
 // A later subject has a working pin on this face, or on one before it.
 pub spec fn is_kept_for_later(subject: Int, turn: Int, pins: [PinStatus]) -> Bool {
-  any later, pin in pins { later > subject and pin is :works(pinned) and pinned <= turn }
+  any later, pin in pins {
+    later > subject and pin is :works(pinned, _) and pinned <= turn
+  }
 }
 
 // The shelf is before the start of this subject, or of an earlier one, that was told where to
@@ -137,7 +139,7 @@ pub spec fn is_skipped(
 ) -> Bool {
   starts.size == pins.size == plan.subjects.size and any told, start in starts {
     told <= subject
-      and (pins[told] is :works(_) or plan.subjects[told].start is not :straight_on)
+      and (pins[told] is :works(_, _) or plan.subjects[told].start is not :straight_on)
       and comes_before(turn, level, start)
   }
 }
@@ -149,6 +151,20 @@ pub spec fn keep_to_starts(bays: [Bay], starts: [Place], pins: [PinStatus]) -> B
       not is_kept_for_later(stretch.subject, turn, pins) and every told, start in starts {
         if told <= stretch.subject { not comes_before(turn, stretch.level, start) }
       }
+    }
+  }
+}
+
+// No shelf of the case is low enough for the subject.
+pub spec fn is_out_of_reach(subject: Int, shelving: Shelving, plan: Plan) -> Bool {
+  every level in 0..shelving.shelves { not is_within_reach(subject, shelving, level, plan) }
+}
+
+// A working pin is called too high just when its face is out of its subject's reach.
+pub spec fn are_high_pins_found(pins: [PinStatus], bays: [Bay], plan: Plan) -> Bool {
+  every subject, pin in pins {
+    if pin is :works(turn, is_too_high) {
+      turn < bays.size and is_too_high == is_out_of_reach(subject, bays[turn].shelving, plan)
     }
   }
 }
@@ -193,7 +209,7 @@ pub spec fn starts_as_told(
   row_of: Map<Face, Size>,
 ) -> Bool {
   own = starts.get(subject) else return false
-  if pins.get(subject) is some(:works(turn)) { return own.turn == turn and own.level == 0 }
+  if pins.get(subject) is some(:works(turn, _)) { return own.turn == turn and own.level == 0 }
   previous = starts.get(subject - 1) else Place { turn: 0, level: 0 }
   not comes_before(own.turn, own.level, previous)
     and (is_place_for(subject, start, own.turn, own.level, bays, row_of)

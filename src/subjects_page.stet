@@ -6,6 +6,7 @@ import ./palette
 import ./pin_warning
 import ./pins { PinStatus }
 import ./rows
+import ./wording
 
 // The later columns take only the room that they need, which leaves the rest for the names.
 const columns = [
@@ -18,14 +19,12 @@ const columns = [
   ui.TableColumn { title: "Overflow", width: :at_most(10), align: :right },
 ]
 
-fn start_cell(subject: Subject, status: PinStatus, is_too_high: Bool) {
-  match subject.pin {
-    some(face) if status.is_ignored() =>
-      ui.label("{palette.ignored_pin} at {face.label()}", style: palette.trouble)
-    some(face) if is_too_high =>
-      ui.label("{palette.too_high_pin} at {face.label()}", style: palette.trouble)
-    some(face) => ui.label("at {face.label()}")
-    none => if subject.start is not :straight_on { ui.label(subject.start.title) }
+fn start_cell(subject: Subject, status: PinStatus) {
+  match (subject.pin, status.trouble()) {
+    (some(face), some(trouble)) =>
+      ui.label("{palette.pin_mark(trouble)} at {face.label()}", style: palette.trouble)
+    (some(face), none) => ui.label("at {face.label()}")
+    (none, _) => if subject.start is not :straight_on { ui.label(subject.start.title) }
   }
 }
 
@@ -36,7 +35,7 @@ fn cell(app: App, at: Size, column: Size) {
     0 => ui.label(" {palette.letter(at)} ", style: palette.style(at))
     1 => ui.label(subject.name)
     2 => ui.label(if subject.is_childrens { "children's" } else { "" })
-    3 => start_cell(subject, app.layout.pins[at], app.layout.is_pin_too_high(at, app.plan))
+    3 => start_cell(subject, app.layout.pins[at])
     4 => ui.label("{metres(subject.length)} m", align: :right)
     5 => ui.label(rows.numbers(app.layout.rows_of_subject[at]), align: :right)
     else => if overflow > 0 {
@@ -47,20 +46,7 @@ fn cell(app: App, at: Size, column: Size) {
 
 pub fn hint(app: App) -> Text {
   if app.plan.subjects.is_empty() { return "Press a to add the first subject." }
-  if app.layout.unused_before_pin(app.selected) is some(unused) {
-    var text = "{metres(unused)} m is unused before this pin."
-    if app.layout.is_pin_too_high(app.selected, app.plan) {
-      text.add(" Its face has no shelf low enough.")
-    }
-
-    return text
-  }
-
-  if app.layout.pins[app.selected].problem() is some(problem) {
-    start = app.plan.subjects[app.selected].start
-    return "This pin is {problem}, so the subject uses its start: {start.title}."
-  }
-
+  if wording.describe_pin(app.selected, app.plan, app.layout) is some(text) { return text }
   "The shelves on the path hold {metres(app.layout.capacity())} m, besides their room to grow."
 }
 
@@ -75,7 +61,7 @@ pub fn show(edit app: App) {
     )
   })
 
-  pin_warning.show(app.plan, app.layout)
+  pin_warning.show(app.layout.pins)
   if ui.is_pressed(:char('a'), help: "add") { app.open_new_subject() }
   if app.plan.subjects.is_empty() { return }
   if ui.is_pressed(:char('e'), help: "edit") or ui.is_pressed(:enter) { app.open_subject() }

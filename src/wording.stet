@@ -24,6 +24,19 @@ pub fn describe_break(found: Break, plan: Plan, layout: Layout) -> Text {
   if before == after { "{trouble}, within {name}." } else { "{trouble}, where {name} begins." }
 }
 
+// Returns none if the subject has no pin.
+pub fn describe_pin(subject: Size, plan: Plan, layout: Layout) -> Text? {
+  status = layout.pins[subject]
+  if status.why_ignored() is some(reason) {
+    start = plan.subjects[subject].start
+    return "This pin is {reason}, so the subject uses its start: {start.title}."
+  }
+
+  var text = "{metres(try layout.unused_before_pin(subject))} m is unused before this pin."
+  if status.trouble() == :too_high { text.add(" Its face has no shelf low enough.") }
+  text
+}
+
 // Returns the ending of both printouts: how much is shelved, then what didn't fit, and then the
 // pins that are too high or ignored.
 pub fn summary(plan: Plan, layout: Layout) -> Text {
@@ -36,11 +49,10 @@ pub fn summary(plan: Plan, layout: Layout) -> Text {
 
   for at, subject in plan.subjects {
     face = subject.pin else continue
-    if layout.pins[at].problem() is some(problem) {
-      text.add("Pin ignored: {subject.name}, at {face.label()}, is {problem}\n")
-    } else if layout.is_pin_too_high(at, plan) {
-      text.add("Pin too high: {subject.name}, at {face.label()}\n")
-    }
+    trouble = layout.pins[at].trouble() else continue
+    text.add("Pin {trouble.title}: {subject.name}, at {face.label()}")
+    if layout.pins[at].why_ignored() is some(reason) { text.add(", is {reason}") }
+    text.add("\n")
   }
 
   text

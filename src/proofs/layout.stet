@@ -117,7 +117,7 @@ spec fn is_end(end: Int, subject: Int, statuses: [PinStatus], places: [Place]) -
 
 spec fn is_true_to_pin(own: Bounds, subject: Int, statuses: [PinStatus], places: [Place]) -> Bool {
   is_end(own.end, subject, statuses, places) and match statuses.get(subject) {
-    some(:works(turn)) => own.pin is some(shelf) and is_first_shelf(shelf, turn, places)
+    some(:works(turn, _)) => own.pin is some(shelf) and is_first_shelf(shelf, turn, places)
     else => own.pin is none
   }
 }
@@ -161,7 +161,7 @@ spec fn is_as_poured(work: Work, plan: Plan) -> Bool {
     and run_forward(line.places)
     and has_every_shelf(line.places, bays)
     and (every status in statuses {
-      if status is :works(turn) { turn < bays.size }
+      if status is :works(turn, _) { turn < bays.size }
     })
     and are_true_to_pins(bounds, statuses, line.places)
     and pour.are_in_order(placements)
@@ -197,7 +197,7 @@ spec fn has_an_origin(work: Work, plan: Plan, subject: Int) -> Bool {
       and (from.shelf == 0 or any told, other in work.placements {
         told <= subject
           and other.from == from
-          and (work.statuses.get(told) is some(:works(_))
+          and (work.statuses.get(told) is some(:works(_, _))
             or plan.subjects.get(told)?.start != :straight_on)
       }))
 }
@@ -318,7 +318,7 @@ proof fn subject_starts_as_told(work: Work, plan: Plan, subject: Int) {
   Work { bays, line, row_of, statuses, bounds, placements, starts } = work
   start = plan.subjects[subject].start
   from = placements[subject].from
-  if statuses[subject] is :works(turn) {
+  if statuses[subject] is :works(turn, _) {
     prove has_shelf(line.places, turn, 0)
   } else {
     prove every index, place in line.places {
@@ -339,7 +339,7 @@ proof fn subject_starts_as_told(work: Work, plan: Plan, subject: Int) {
 proof fn no_start_passes_pin(layout: Layout, plan: Plan, pinned: Size, turn: Size, last: Int) {
   require layout.pins.size == layout.starts.size == plan.subjects.size
   require last <= pinned < plan.subjects.size and turn < layout.bays.size
-  require layout.pins[pinned] is :works(taken) and taken == turn
+  require layout.pins[pinned] is :works(taken, _) and taken == turn
   require pins.are_right(layout.pins, plan.subjects, layout.turn_of)
   require every at, subject in plan.subjects {
     shelf_rules.starts_as_told(
