@@ -55,12 +55,6 @@ pub data Layout {
   breaks: List<Break>,
 }
 
-// Looking up a face gives its own bay, and finds one whenever there is one.
-spec fn finds_each_bay(turn_of: Map<Face, Size>, bays: [Bay]) -> Bool {
-  (every bay in bays { turn_of.has(bay.face) })
-    and every face, turn in turn_of { turn < bays.size and bays[turn].face == face }
-}
-
 fn index_bays(bays: [Bay]) -> Map<Face, Size> {
   claim finds_each_bay(result, bays)
 
@@ -301,13 +295,6 @@ pub fn Layout.shelved(self) -> Int {
   @placements.sum(placement => placement.pieces.sum(piece => piece.length()))
 }
 
-// The two totals that the screen and the printout give make up the whole collection.
-pub proof fn totals_add_up(plan: Plan) {
-  claim if Layout.of(plan) returns layout {
-    layout.shelved() + layout.overflow() == plan.subjects.sum(subject => subject.length)
-  }
-}
-
 pub fn Layout.capacity(self) -> Int { @bays.sum(bay => bay.capacity) }
 
 // Returns how many more centimetres the shelves could hold, from the working pin before this
@@ -317,39 +304,4 @@ pub fn Layout.unused_before_pin(self, subject: Size) -> Int? {
   previous = @pins[..subject].last_where(status => status is :works(_, _))
   first = if previous is some(:works(earlier, _)) { earlier } else { 0 }
   @bays[first..turn].sum(bay => bay.capacity - bay.filled())
-}
-
-// Unless its pin is ignored or too high, a subject with any books has some on the pin's face.
-pub proof fn pins_hold_their_books(plan: Plan, at: Size) {
-  claim if at < plan.subjects.size
-      and plan.subjects[at].length > 0
-      and Layout.of(plan) returns layout
-      and layout.pins[at] is :works(turn, false) {
-    any stretch in layout.bays[turn].stretches { stretch.subject == at }
-  }
-
-  if at < plan.subjects.size
-      and Layout.of(plan) returns layout
-      and layout.pins[at] is :works(turn, _) {
-    no_start_passes_pin(layout, plan, at, turn, at)
-    bay = layout.bays[turn]
-    bottom = bay.shelving.shelves - 1
-
-    // Nothing but its height can keep the subject off the bottom shelf.
-    prove not shelf_rules.is_kept_for_later(at, turn, layout.pins)
-    prove not shelf_rules.is_skipped(at, turn, bottom, layout.starts, layout.pins, plan)
-    prove every earlier in 0..at {
-      not shelf_rules.goes_past(layout.bays, earlier, turn, bottom)
-    }
-
-    prove every stretch in bay.stretches { stretch.subject >= at }
-
-    // Books that neither overflow nor stay on this face have gone past that shelf.
-    if plan.subjects[at].length > 0 and layout.placements[at].overflow == 0 {
-      prove any other in layout.bays { shelf_rules.length_in(other.stretches, at) != 0 }
-      prove any other in layout.bays {
-        any stretch in other.stretches { stretch.subject == at }
-      }
-    }
-  }
 }

@@ -1,5 +1,14 @@
-// Carries what's proved of `pour`, for a line of shelves, over to the real cases.
+// Carries what's proved of `pour`, for a line of shelves, over to the real cases. The last two
+// sections draw conclusions from the claims of `Layout.of`.
 part of layout
+
+// ## The bays
+
+// Looking up a face gives its own bay, and finds one whenever there is one.
+spec fn finds_each_bay(turn_of: Map<Face, Size>, bays: [Bay]) -> Bool {
+  (every bay in bays { turn_of.has(bay.face) })
+    and every face, turn in turn_of { turn < bays.size and bays[turn].face == face }
+}
 
 // ## The line of shelves
 
@@ -333,6 +342,15 @@ proof fn subject_starts_as_told(work: Work, plan: Plan, subject: Int) {
   }
 }
 
+// ## The totals
+
+// The two totals that the screen and the printout give make up the whole collection.
+pub proof fn totals_add_up(plan: Plan) {
+  claim if Layout.of(plan) returns layout {
+    layout.shelved() + layout.overflow() == plan.subjects.sum(subject => subject.length)
+  }
+}
+
 // ## A pin's face
 
 // Of the subjects up to `last`, none starts further on than the top of a later one's pinned face.
@@ -350,4 +368,41 @@ proof fn no_start_passes_pin(layout: Layout, plan: Plan, pinned: Size, turn: Siz
   claim every told in 0..=last { not shelf_rules.comes_before(turn, 0, layout.starts[told]) }
 
   if last >= 0 { no_start_passes_pin(layout, plan, pinned, turn, last - 1) }
+}
+
+// Unless its pin is ignored or too high, a subject with any books has some on the pin's face.
+pub proof fn pins_hold_their_books(plan: Plan, at: Size) {
+  claim if at < plan.subjects.size
+      and plan.subjects[at].length > 0
+      and Layout.of(plan) returns layout
+      and layout.pins[at] is :works(turn, false) {
+    any stretch in layout.bays[turn].stretches { stretch.subject == at }
+  }
+
+  if at < plan.subjects.size
+      and Layout.of(plan) returns layout
+      and layout.pins[at] is :works(turn, _) {
+    no_start_passes_pin(layout, plan, at, turn, at)
+    bay = layout.bays[turn]
+    bottom = bay.shelving.shelves - 1
+
+    // Nothing but its height can keep the subject off the bottom shelf.
+    prove layout.pins[at] is :works(_, true)
+      or shelf_rules.is_within_reach(at, bay.shelving, bottom, plan)
+    prove not shelf_rules.is_kept_for_later(at, turn, layout.pins)
+    prove not shelf_rules.is_skipped(at, turn, bottom, layout.starts, layout.pins, plan)
+    prove every earlier in 0..at {
+      not shelf_rules.goes_past(layout.bays, earlier, turn, bottom)
+    }
+
+    prove every stretch in bay.stretches { stretch.subject >= at }
+
+    // Books that neither overflow nor stay on this face have gone past that shelf.
+    if plan.subjects[at].length > 0 and layout.placements[at].overflow == 0 {
+      prove any other in layout.bays { shelf_rules.length_in(other.stretches, at) != 0 }
+      prove any other in layout.bays {
+        any stretch in other.stretches { stretch.subject == at }
+      }
+    }
+  }
 }
