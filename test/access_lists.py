@@ -5,10 +5,10 @@ The fake disk in the other tests doesn't pass a folder's list on to new files.
 """
 import json
 import os
-import pty
 import struct
-import subprocess
 from pathlib import Path
+
+from driver import Run
 
 ACCESS, DEFAULT = "system.posix_acl_access", "system.posix_acl_default"
 VISITOR = 1234
@@ -41,21 +41,7 @@ def new_plan(folder):
 
 
 def copy_of(plan):
-    keyboard, terminal = pty.openpty()
-    program = subprocess.Popen([os.environ["PROGRAM"], plan], stdin=terminal, stdout=terminal)
-    screen = b""
-    while b"at 1,1" not in screen:
-        screen += os.read(keyboard, 65536)
-
-    os.close(terminal)
-    os.write(keyboard, b"sq")
-    try:
-        while os.read(keyboard, 65536):
-            pass
-    except OSError:
-        pass  # On Linux, this is how a read says that the program has closed the terminal.
-
-    assert program.wait() == 0
+    Run(plan, rows=0, columns=0).finish(b"sq")  # A terminal needn't say how large it is.
     return Path(f"{plan}.before-1")
 
 

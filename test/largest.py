@@ -4,18 +4,15 @@
 The path skips between the far ends of the room at every step, which is the worst case for the
 search for leaps.
 """
-import fcntl
 import json
 import os
-import pty
 import re
-import struct
 import subprocess
-import termios
 from collections import Counter
 from decimal import Decimal
 
 from big_room import SIDE, cases, floor_with, skipping_path, subjects
+from driver import Run
 
 floor = floor_with(skipping_path)
 with open("plan.json", "w") as file:
@@ -45,23 +42,7 @@ def check_shelf_list(name, faces):
 
 
 def type_into(name, keys):
-    keyboard, terminal = pty.openpty()
-    fcntl.ioctl(terminal, termios.TIOCSWINSZ, struct.pack("4H", 60, 200, 0, 0))
-    program = subprocess.Popen([os.environ["PROGRAM"], name], stdin=terminal, stdout=terminal)
-    os.close(terminal)
-
-    screen = b""
-    while b"breaks" not in screen:
-        screen += os.read(keyboard, 65536)
-
-    os.write(keyboard, keys)
-    try:
-        while os.read(keyboard, 65536):
-            pass
-    except OSError:
-        pass  # On Linux, this is how a read says that the program has closed the terminal.
-
-    assert program.wait() == 0
+    Run(name, rows=60, columns=200, first_text="breaks").finish(keys)
 
 
 # The last run of cases has one side against the wall.

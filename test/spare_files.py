@@ -3,43 +3,18 @@
 
 The plan is outside the working folder, where the limits in package.stet could get in the way.
 """
-import fcntl
 import json
 import os
-import pty
 import signal
-import struct
 import subprocess
-import termios
 from pathlib import Path
+
+from driver import Run
 
 plans = Path("plans").resolve()
 plans.mkdir()
 os.mkdir("elsewhere")
 plan = plans / "branch.json"
-
-
-def start():
-    keyboard, terminal = pty.openpty()
-    fcntl.ioctl(terminal, termios.TIOCSWINSZ, struct.pack("4H", 24, 80, 0, 0))
-    program = subprocess.Popen(
-        [os.environ["PROGRAM"], plan],
-        cwd="elsewhere",
-        stdin=terminal,
-        stdout=terminal,
-        stderr=terminal,
-        start_new_session=True,
-        preexec_fn=lambda: fcntl.ioctl(0, termios.TIOCSCTTY, 0),
-    )
-    os.close(terminal)
-    wait_for(keyboard, "at 1,1")
-    return program, keyboard
-
-
-def wait_for(keyboard, text):
-    screen = b""
-    while text.encode() not in screen:
-        screen += os.read(keyboard, 65536)
 
 
 def empty_room(width):
@@ -51,12 +26,12 @@ def empty_room(width):
 (plans / "branch.json.unsaved-1").symlink_to("../elsewhere/nothing")
 
 plan.write_text(empty_room(3))
-program, keyboard = start()
+run = Run(plan, cwd="elsewhere", stderr=subprocess.STDOUT)
 plan.write_text(empty_room(4))
-os.write(keyboard, b"s")
-wait_for(keyboard, "Not saved")
-os.close(keyboard)
-assert program.wait() == -signal.SIGHUP
+run.press(b"s")
+run.wait_for("Not saved")
+run.close_terminal()
+assert run.program.wait() == -signal.SIGHUP
 
 assert plan.read_text() == empty_room(4)
 assert (plans / "branch.json.before-1").read_text() == empty_room(3)

@@ -1,61 +1,28 @@
 #!/usr/bin/env python3
 """Sends the built program, $PROGRAM, more keys than it can keep up with, and then stops it."""
-import fcntl
 import json
-import os
-import pty
-import select
 import signal
-import struct
 import subprocess
-import termios
-import time
 from pathlib import Path
 
 from big_room import aisles, floor_with, skipping_path, subjects
+from driver import Run
 
 BURST = b"l" * 90 + b"h" * 90
 STEPS = [{"x": x, "y": 0} for x in [0, 1] + 4 * [*range(2, 92), *range(90, 0, -1)]]
 
 
-class Run:
+class BusyRun(Run):
     """A run in which two steps have been drawn and shown, and then the keys sent at once."""
 
     def __init__(self, name, path, keys):
         self.plan, self.old_path = Path(name), path
         self.plan.write_text(json.dumps({"floor": floor_with(path), "subjects": subjects}))
-        self.keyboard, terminal = pty.openpty()
-        fcntl.ioctl(terminal, termios.TIOCSWINSZ, struct.pack("4H", 24, 80, 0, 0))
-        self.program = subprocess.Popen(
-            [os.environ["PROGRAM"], name],
-            stdin=terminal,
-            stdout=terminal,
-            stderr=subprocess.PIPE,
-            text=True,
-            start_new_session=True,
-            preexec_fn=lambda: fcntl.ioctl(0, termios.TIOCSCTTY, 0),
-        )
-        os.close(terminal)
-        self.wait_for("at 1,1")
-        os.write(self.keyboard, b"pl")
+        super().__init__(name, stderr=subprocess.PIPE, text=True)
+        self.press(b"pl")
         self.wait_for("at 2,1")
         self.watch(0.4)
-        os.write(self.keyboard, keys)
-
-    def wait_for(self, text):
-        screen = b""
-        while text.encode() not in screen:
-            screen += os.read(self.keyboard, 65536)
-
-    def watch(self, seconds):
-        """Reads what's drawn, until the time is up or the program has ended."""
-        end = time.monotonic() + seconds
-        try:
-            while select.select([self.keyboard], [], [], max(end - time.monotonic(), 0))[0]:
-                if not os.read(self.keyboard, 65536):
-                    return
-        except OSError:
-            pass  # On Linux, this is how a read says that the program has closed the terminal.
+        self.press(keys)
 
     def saved_steps(self):
         steps = json.loads(self.plan.read_text())["floor"]["path"][len(self.old_path) :]
@@ -78,22 +45,22 @@ class Run:
         self.check_ending(-signal.SIGTERM)
 
 
-run = Run("stopped.json", skipping_path, BURST)
+run = BusyRun("stopped.json", skipping_path, BURST)
 run.watch(2)
 run.terminate()
 
-run = Run("closed.json", skipping_path, BURST)
+run = BusyRun("closed.json", skipping_path, BURST)
 run.watch(2)
-os.close(run.keyboard)
+run.close_terminal()
 run.check_ending(-signal.SIGHUP)
 
-run = Run("ordinary.json", aisles, 4 * BURST)
+run = BusyRun("ordinary.json", aisles, 4 * BURST)
 run.watch(2)
 assert run.saved_steps() > 2
 run.terminate()
 
 # Ctrl-C waits its turn.
-run = Run("interrupted.json", aisles, 4 * BURST + b"\x03")
+run = BusyRun("interrupted.json", aisles, 4 * BURST + b"\x03")
 run.watch(600)
 run.check_ending(130)
 assert run.saved_steps() == 722
