@@ -10,26 +10,44 @@ import re
 import subprocess
 from collections import Counter
 from decimal import Decimal
+from pathlib import Path
 
 from big_room import SIDE, cases, floor_with, skipping_path, subjects
 from driver import Run
 
-floor = floor_with(skipping_path)
-with open("plan.json", "w") as file:
-    opened = json.dumps({"floor": floor, "subjects": subjects})
-    file.write(opened)
+# The last run of cases has one side against the wall.
+FACES = 2 * len(cases) - (SIDE - 1)
 
 
-def check_printout(text, faces):
+def put_plan(name, **parts):
+    Path(name).write_text(json.dumps({"floor": floor_with(skipping_path), **parts}))
+
+
+def read(name):
+    return Path(name).read_text(encoding="utf-8")
+
+
+def signs_of(name):
+    return subprocess.check_output([os.environ["PROGRAM"], name, "--print"]).decode()
+
+
+def type_into(name, keys):
+    Run(name, rows=60, columns=200, first_text="breaks").finish(keys)
+
+
+def shelved_in(text):
+    """Returns the metres that a printout says are shelved, once its totals are seen to add up."""
     totals = dict(re.findall(r"^(Shelved|Overflow): (\S+) m$", text, re.M))
-    assert Decimal(totals["Shelved"]) == faces * 12 * Decimal("0.8"), totals
     assert Decimal(totals["Shelved"]) + Decimal(totals["Overflow"]) == 100_000, totals
+    return Decimal(totals["Shelved"])
+
+
+def check_signs(text, faces):
+    assert shelved_in(text) == faces * 12 * Decimal("0.8")
     assert text.count("│ ROW ") == SIDE
 
 
-def check_shelf_list(name, faces):
-    with open(name, encoding="utf-8") as file:
-        text = file.read()
+def check_shelf_list(text, faces):
     assert len(re.findall(r"^Row ", text, re.M)) == faces
     assert len(re.findall(r"^  Shelf ", text, re.M)) == faces * 12
 
@@ -41,54 +59,55 @@ def check_shelf_list(name, faces):
     assert lengths == {subject["name"]: subject["length"] for subject in subjects}
 
 
-def type_into(name, keys):
-    Run(name, rows=60, columns=200, first_text="breaks").finish(keys)
+def pinned_subjects():
+    """Each has a start, and every other one a pin. Most are ignored, since the path skips about."""
+    pinned = [dict(subject) for subject in subjects]
+    for n, subject in enumerate(pinned):
+        subject["start"] = ["new_row", "new_case", "new_shelf"][n % 3]
+        if n % 2 == 1:
+            subject["pin"] = {"square": cases[n // 2 % len(cases)][0], "direction": "north"}
+    return pinned
 
 
-# The last run of cases has one side against the wall.
-faces = 2 * len(cases) - (SIDE - 1)
-command = [os.environ["PROGRAM"], "plan.json"]
-check_printout(subprocess.check_output(command + ["--print"]).decode(), faces)
+def subjects_that_go_straight_on():
+    put_plan("plan.json", subjects=subjects)
+    opened = read("plan.json")
+    check_signs(signs_of("plan.json"), FACES)
 
-# Remove the first case, visit a break and each page, write the signs and the list, and quit.
-type_into("plan.json", b"ljxn23psq")
-check_shelf_list("plan.txt", faces - 2)
-with open("signs.txt", encoding="utf-8") as file:
-    check_printout(file.read(), faces - 2)
-with open("plan.json") as file:
-    assert len(json.load(file)["floor"]["cases"]) == len(cases) - 1
-with open("plan.json.before-1") as file:
-    assert file.read() == opened
+    # Remove the first case, visit a break and each page, write the signs and the list, and quit.
+    type_into("plan.json", b"ljxn23psq")
+    check_shelf_list(read("plan.txt"), FACES - 2)
+    check_signs(read("signs.txt"), FACES - 2)
+    assert len(json.loads(read("plan.json"))["floor"]["cases"]) == len(cases) - 1
+    assert read("plan.json.before-1") == opened
 
-# The same room with starts and pins. Most of the pins are ignored, since the path skips about.
-for n, subject in enumerate(subjects):
-    subject["start"] = ["new_row", "new_case", "new_shelf"][n % 3]
-    if n % 2 == 1:
-        subject["pin"] = {"square": cases[n // 2 % len(cases)][0], "direction": "north"}
-with open("pinned.json", "w") as file:
-    json.dump({"floor": floor, "subjects": subjects}, file)
 
-text = subprocess.check_output([os.environ["PROGRAM"], "pinned.json", "--print"]).decode()
-totals = dict(re.findall(r"^(Shelved|Overflow): (\S+) m$", text, re.M))
-assert Decimal(totals["Shelved"]) + Decimal(totals["Overflow"]) == 100_000, totals
-assert Decimal(totals["Shelved"]) > 0 and text.endswith("is out of order\n"), totals
+def subjects_with_starts_and_pins():
+    put_plan("pinned.json", subjects=pinned_subjects())
+    signs = signs_of("pinned.json")
+    assert shelved_in(signs) > 0 and signs.endswith("is out of order\n")
 
-# Remove the first case and its two pins, pin the first subject beside it, write the list, and quit.
-type_into("pinned.json", b"ljx2pl\r3sq")
-check_shelf_list("pinned.txt", faces - 2)
-with open("pinned.json") as file:
-    saved = json.load(file)["subjects"]
-assert saved[0]["pin"] == {"square": {"x": 2, "y": 1}, "direction": "north"}, saved[0]
-assert sum("pin" in subject for subject in saved) == len(subjects) // 2 - 2 + 1
+    # Remove the first case and its two pins, pin the first subject beside it, and write the list.
+    type_into("pinned.json", b"ljx2pl\r3sq")
+    check_shelf_list(read("pinned.txt"), FACES - 2)
+    saved = json.loads(read("pinned.json"))["subjects"]
+    assert saved[0]["pin"] == {"square": {"x": 2, "y": 1}, "direction": "north"}, saved[0]
+    assert sum("pin" in subject for subject in saved) == len(subjects) // 2 - 2 + 1
 
-# The same pins on children's books, with every shelf too high for them.
-for subject in subjects:
-    subject["is_childrens"] = "pin" in subject
-with open("high.json", "w") as file:
-    json.dump({"floor": floor, "subjects": subjects, "settings": {"childrens_height": 19}}, file)
 
-type_into("high.json", b"23sq")
-with open("high.txt", encoding="utf-8") as file:
-    high = file.read()
-assert high.count("\nPin ignored: ") == text.count("\nPin ignored: ")
-assert high.count("\nPin ignored: ") + high.count("\nPin too high: ") == len(subjects) // 2
+def pins_that_are_too_high():
+    """The same pins are ignored as for adults' books, and all of the rest are too high."""
+    put_plan("adults.json", subjects=pinned_subjects())
+    ignored = signs_of("adults.json").count("\nPin ignored: ")
+
+    childrens = [{**subject, "is_childrens": "pin" in subject} for subject in pinned_subjects()]
+    put_plan("high.json", subjects=childrens, settings={"childrens_height": 19})
+    type_into("high.json", b"23sq")
+    shelf_list = read("high.txt")
+    assert shelf_list.count("\nPin ignored: ") == ignored
+    assert shelf_list.count("\nPin too high: ") == len(subjects) // 2 - ignored
+
+
+subjects_that_go_straight_on()
+subjects_with_starts_and_pins()
+pins_that_are_too_high()
