@@ -42,7 +42,7 @@ These are the ones that neither SPEC.md nor README.md gives.
 - A double-sided run of cases is two rows. Cases with a gap between them are separate rows, and passing them from right to left is no break.
 - Rows are numbered in the order that the path reaches them, so the numbers can change with the path. The map leaves out the numbers of rows that are off the path, and those above 99.
 - If any of the front view's labels doesn't fit in full, they're all shortened. One that still doesn't fit is cut short, which in 80 columns takes four faces and a row number above 9,999.
-- A leap is measured around the cases, between the fronts of two consecutive faces that hold books. The longest walk that isn't one starts at 4 m. Having no way to walk between them counts as a leap.
+- A leap is a walk around the cases that's longer than the chosen distance, between the fronts of two consecutive faces that hold books. That distance starts at 4 m. Having no way to walk between them counts as a leap.
 - For each face that holds books, look at the two faces that were filled just before it, and take the later of those that are in its own row. If that one is anywhere to its right, the row runs backwards at this face. If the walk there is a leap too, only the leap is marked. If a leap starts there, its `!` hides the `?` on the map, and `n` still visits both.
 - Each row has one sign, for its left end, even if it has no books. It counts cases from that end.
 - "From row" and "continues in row" name the rows of the subject's books just before and just after. A subject that leaves a row and comes back has a line for each part, in shelf order.
@@ -56,10 +56,8 @@ These are the ones that neither SPEC.md nor README.md gives.
 - A run that has changed the plan looks at the file again as it ends. If the file has gone it's written again, with the permissions of a spare file except that its owner may write it. A run that changes nothing says nothing if something else replaces or removes its file.
 
 ### Spare files
-- A run makes no FILE.before-N if there was no file or it has nothing to save. Otherwise it makes one even if something else has since changed or removed the plan's file. It names the copy on standard error, and says if something else has changed or removed that.
-- A spare file's number counts from 1, and it goes beside the name that was given, even if that's a link.
-- Only the plan's own file limits a spare file's permissions, and not the folders that it's in. So a read-only plan's is read-only, and if the plan had no file, nothing is taken away.
-- A spare file takes the plan's group where that matters, and its owner if root runs the program. If it can't have that group, its group and others only get what the plan gave to both. It's for its owner alone if its access list (as setfacl makes) would differ from the plan's, or its folder can't be listed. On a disk that would leave it more open than the plan, it isn't written.
+- A run makes no FILE.before-N if there was no file or it has nothing to save. Otherwise it makes one even if something else has since changed or removed the plan's file. It names the copy on standard error, and says if something else has changed or removed that. A spare file's number counts from 1, and it goes beside the name that was given, even if that's a link.
+- Only the plan's own file limits a spare file's permissions, and not the folders that it's in. So a read-only plan's is read-only, and if the plan had no file, nothing is taken away. A spare file takes the plan's group where that matters, and its owner if root runs the program. If it can't have that group, its group and others only get what the plan gave to both. It's for its owner alone if its access list (as setfacl makes) would differ from the plan's, or its folder can't be listed. On a disk that would leave it more open than the plan, it isn't written.
 
 ### Printouts
 - A printout is never written where this plan is to be saved, even before it has a file, so a plan that's named branch.txt gets no list. A file that holds a valid plan is refused as "another plan", and any other that rule 11 protects as "something else".
