@@ -5,7 +5,7 @@ import sockets { FakeSignals }
 import system { FakeDisk, FakeEnv, FakeLog, FakeStdin, FakeStdout, Setting }
 import unix { FakeTerminal }
 import ./example
-import ./fixtures { two_rows, south }
+import ./fixtures { two_rows }
 import ./generators { plan_with_starts_and_pins }
 import ./librarian { after }
 import ./machine { expect_told, open_branch, plan_in, put_plan }
